@@ -1,5 +1,7 @@
 // Reads one source of rows a key at a time, and refuses a row that can't be compared.
 
+part of tablediff
+
 // A cell is none if it's null, which isn't the same as an empty text.
 pub type Cell = Text?
 
@@ -37,19 +39,19 @@ WrongWidth<K: Shown> is Shown {
 
 // The rows of one source that have the same key. Only the first few are kept, since there may be
 // millions.
-pub data Group<K> { count: Size = 0, first_rows: List<Row<K>> = [] }
+data Group<K> { count: Size = 0, first_rows: List<Row<K>> = [] }
 
 // A position in a source. It reads one row ahead, to find where a group ends.
-pub type Cursor<K: Owned> {
+type Cursor<K: Owned> {
   side: Side,
   column_count: Size,
-  pub readonly rows_read: Size = 0,
+  rows_read: Size = 0,
   // The first row that isn't in a group yet, or none if the source has ended.
-  pub readonly head: Row<K>? = none,
+  head: Row<K>? = none,
 }
 
 // Reads a source's first row.
-pub fn Cursor.start<K: Owned + Copy, E>(
+fn Cursor.start<K: Owned + Copy, E>(
   side: Side,
   column_count: Size,
   next_row: fn() -> Row<K>? fails E,
@@ -60,7 +62,7 @@ pub fn Cursor.start<K: Owned + Copy, E>(
 }
 
 // Takes the rows at the cursor that have this key, of which there may be none.
-pub fn Cursor.take_group<K: Owned + Copy + Ordered, E>(
+fn Cursor.take_group<K: Owned + Copy + Ordered, E>(
   edit self,
   key: K,
   max_kept: Size,

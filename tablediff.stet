@@ -2,3 +2,51 @@
 // columns tend to change together.
 
 pub module
+
+part column, report, source, tally
+
+// Compares two sources whose keys are in ascending order. Each is a function that returns its next
+// row, or none at the end, after which it isn't called again. If one fails, so does the comparison.
+//
+// `Key` rules out floats, since a NaN is neither in order nor out of it.
+pub fn compare<K: Ordered + Key + Copy + Owned, E>(
+  columns: [Column],
+  next_left: fn() -> Row<K>? fails E,
+  next_right: fn() -> Row<K>? fails E,
+) -> Report fails OutOfOrder<K> | WrongWidth<K> | E {
+  var left = Cursor<K>.start(:left, columns.size, next_left)
+  var right = Cursor<K>.start(:right, columns.size, next_right)
+  var tally = Tally(columns)
+
+  while lowest_key(left.head, right.head) is some(key) {
+    left_group = left.take_group(key, 1, next_left)
+    right_group = right.take_group(key, 1, next_right)
+    tally.add(left_group, right_group)
+  }
+
+  tally.report()
+}
+
+// Like `compare`, for rows that are already in memory.
+pub fn compare_lists<K: Ordered + Key + Copy + Owned>(
+  columns: [Column],
+  left: [Row<K>],
+  right: [Row<K>],
+) -> Report fails OutOfOrder<K> | WrongWidth<K> {
+  var left_at = 0, right_at = 0
+  compare(columns, () => next_in(left, edit left_at), () => next_in(right, edit right_at))
+}
+
+fn next_in<K: Copy + Owned>(rows: [Row<K>], edit at: Int) -> Row<K>? {
+  row = try rows.get(at)
+  at += 1
+  row
+}
+
+fn lowest_key<K: Ordered + Copy + Owned>(left: Row<K>?, right: Row<K>?) -> K? {
+  match (left, right) {
+    (some(a), some(b)) => if b.key < a.key { b.key } else { a.key }
+    (some(only), none) | (none, some(only)) => only.key
+    (none, none) => none
+  }
+}

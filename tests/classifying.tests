@@ -1,0 +1,123 @@
+import tablediff { Counts, OutOfOrder, Report, Row, WrongWidth }
+import ./helpers { exact_columns, row, rows }
+
+fn compare(left: [Str], right: [Str]) -> Report {
+  tablediff.compare_lists(exact_columns(["name"]), rows(left), rows(right))
+}
+
+test "each row is equal, changed, unmatched or a duplicate" {
+  report = compare(
+    ["1 Ann", "2 Bob", "3 Cy", "5 Eve", "5 Eve"],
+    ["1 Ann", "2 Rob", "4 Di", "5 Eve", "6 Flo"],
+  )
+
+  expect report.left == Counts { rows: 5, equal: 1, changed: 1, unmatched: 1, duplicate: 2 }
+  expect report.right == Counts { rows: 5, equal: 1, changed: 1, unmatched: 2, duplicate: 1 }
+  expect not report.is_intact()
+}
+
+test "a faithful copy is intact, even of nothing" {
+  expect compare(["1 Ann", "2 -"], ["1 Ann", "2 -"]).is_intact()
+  expect compare([], []).is_intact()
+}
+
+test "a copy that lost or gained a row isn't intact" {
+  expect not compare(["1 Ann", "2 Bob"], ["1 Ann"]).is_intact()
+  expect not compare([], ["1 Ann"]).is_intact()
+}
+
+test "duplicates aren't paired, even if both sources have the same ones" {
+  report = compare(["1 Ann", "1 Bob"], ["1 Ann", "1 Bob"])
+  expect report.left == Counts { rows: 2, duplicate: 2 } and report.right == report.left
+  expect not report.is_intact()
+}
+
+test "a repeated key is a duplicate, even if the other source lacks it" {
+  report = compare([], ["1 Ann", "1 Ann"])
+  expect report.left == Counts {} and report.right == Counts { rows: 2, duplicate: 2 }
+}
+
+test "with no columns, only the keys are compared" {
+  report = tablediff.compare_lists([], rows(["1", "2"]), rows(["2"]))
+  expect report.left == Counts { rows: 2, equal: 1, unmatched: 1 }
+}
+
+test "a key that's out of order is named, even after the other source has ended" {
+  expect compare(["1 Ann"], ["1 Ann", "8 Hal", "9 Ida", "2 Bob"]) fails OutOfOrder {
+    side: :right,
+    row_number: 4,
+    key: 2,
+    previous_key: 9,
+  }
+}
+
+test "a key that comes back after another is out of order" {
+  expect compare(["1 Ann", "2 Bob", "1 Ann"], ["1 Ann", "2 Bob"]) fails OutOfOrder {
+    side: :left,
+    row_number: 3,
+    key: 1,
+    previous_key: 2,
+  }
+}
+
+test "a row of the wrong width is refused, even if it has no counterpart" {
+  expect compare(["1 Ann", "2 Bob Lee"], ["1 Ann"]) fails WrongWidth {
+    side: :left,
+    row_number: 2,
+    key: 2,
+    cell_count: 2,
+    column_count: 1,
+  }
+}
+
+fn keyed<K: Copy + Owned>(keys: [K]) -> List<Row<K>> { keys.map(key => Row { key, cells: [] }) }
+
+test "a key of several parts is ordered by each in turn" {
+  sorted = keyed<(Text, Int)>([("east", 9), ("east", 10), ("west", 1)])
+  expect tablediff.compare_lists([], sorted, sorted).is_intact()
+
+  _ = tablediff.compare_lists([], sorted.reversed(), sorted) catch e {
+    expect "{e}"
+      == `key ("east", 10) is out of order: it follows ("west", 1), in row 2 of the left source`
+    return
+  }
+
+  panic("the reversed rows were accepted")
+}
+
+test "text keys are ordered by their bytes, and not as numbers" {
+  expect tablediff.compare_lists([], keyed<Text>(["9", "10"]), []) fails OutOfOrder {
+    key: "10",
+    ..,
+  }
+}
+
+// Returns the rows with the keys 1 to `size`, and counts how often it's asked.
+fn next_counted(edit calls: Int, size: Int) -> Row<Int>? {
+  calls += 1
+  if calls <= size { row("{calls}") } else { none }
+}
+
+test "each source is read once, and isn't called after its end" {
+  left_size = each(0..4)
+  right_size = each(0..4)
+  var left_calls = 0, right_calls = 0
+  _ = tablediff.compare(
+    [],
+    () => next_counted(edit left_calls, left_size),
+    () => next_counted(edit right_calls, right_size),
+  )
+
+  expect left_calls == left_size + 1 and right_calls == right_size + 1
+}
+
+data ConnectionLost {}
+
+test "a source that fails isn't taken to have ended" {
+  var left_calls = 0, right_calls = 0
+  expect tablediff.compare(
+    [],
+    () => next_counted(edit left_calls, 3),
+    () => some(next_counted(edit right_calls, 3) else fail ConnectionLost {}),
+  ) fails ConnectionLost {}
+}
