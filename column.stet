@@ -3,11 +3,20 @@
 part of tablediff
 
 import unicode
+import ./number { Number }
 
 // Under every rule, identical cells match. Only a custom rule can match a null with anything else.
 pub type Column { pub readonly name: Text, rule: Rule }
 
-type Rule = exact | case_blind | custom(fn(Cell, Cell) -> Bool)
+type Rule =
+  | exact
+  | case_blind
+  | within(Number)
+  | within_fraction(Number)
+  | custom(fn(Cell, Cell) -> Bool)
+
+// It stands for the decimal that it prints as, so 0.01 is exactly a hundredth.
+pub type Tolerance = F64 where it.is_finite() and it >= 0.0
 
 // The cells have to be the same, byte for byte.
 pub fn Column.exact(take name: Text) -> Column { Column { name, rule: :exact } }
@@ -15,6 +24,17 @@ pub fn Column.exact(take name: Text) -> Column { Column { name, rule: :exact } }
 // The cells may differ in case, by Unicode's full case folding, so "Straße" matches "STRASSE".
 // Accents and spaces still count.
 pub fn Column.case_blind(take name: Text) -> Column { Column { name, rule: :case_blind } }
+
+// The cells are numbers, such as -0.50 or 1.5e3, that may be up to `tolerance` apart. With 0, they
+// may only differ in spelling. A cell that isn't a number only matches an identical one.
+pub fn Column.within(take name: Text, tolerance: Tolerance) -> Column {
+  Column { name, rule: :within(as_decimal(tolerance)) }
+}
+
+// Like `within`, but the numbers may differ by a fraction of the one that's further from zero.
+pub fn Column.within_fraction(take name: Text, fraction: Tolerance) -> Column {
+  Column { name, rule: :within_fraction(as_decimal(fraction)) }
+}
 
 // `matches` is given the left and the right cell whenever they aren't identical.
 pub fn Column.custom(take name: Text, take matches: fn(Cell, Cell) -> Bool) -> Column {
@@ -28,6 +48,9 @@ pub fn Column.matches(self, left: Cell, right: Cell) -> Bool {
   match @rule {
     :exact => false
     :case_blind => left is some(a) and right is some(b) and differ_only_in_case(a, b)
+    :within(limit) => as_numbers(left, right) is some((a, b)) and number.are_within(a, b, limit)
+    :within_fraction(fraction) =>
+      as_numbers(left, right) is some((a, b)) and are_within_fraction(a, b, fraction)
     :custom(matches) => matches(left, right)
   }
 }
@@ -35,4 +58,17 @@ pub fn Column.matches(self, left: Cell, right: Cell) -> Bool {
 fn differ_only_in_case(a: Str, b: Str) -> Bool {
   if a.is_ascii() and b.is_ascii() { return a.equals_no_case_ascii(b) }
   unicode.fold_full(a) == unicode.fold_full(b)
+}
+
+fn are_within_fraction(a: Number, b: Number, fraction: Number) -> Bool {
+  number.are_within(a, b, a.magnitude_times(fraction))
+    or number.are_within(a, b, b.magnitude_times(fraction))
+}
+
+fn as_numbers(left: Cell, right: Cell) -> (Number, Number)? {
+  (try number.parse(try left), try number.parse(try right))
+}
+
+fn as_decimal(tolerance: Tolerance) -> Number {
+  number.parse("{tolerance}") else panic("a finite float prints as a decimal number")
 }

@@ -24,6 +24,41 @@ test "a case-blind column ignores nothing else" {
   expect not column.matches("", none) and not column.matches(none, "")
 }
 
+test "a tolerance allows a difference up to itself, either way" {
+  column = Column.within("price", 0.01)
+  expect column.matches("1.00", each("1.01", "0.99", "1", "1.005"))
+  expect not column.matches("1.00", each("1.0101", "0.9899", "-1.00"))
+}
+
+test "a tolerance of 0 only allows another spelling" {
+  column = Column.within("id", 0.0)
+  expect column.matches("1.50", "1.5")
+  expect not column.matches("9007199254740993", "9007199254740992")
+}
+
+test "a fraction is of the number that's further from zero" {
+  column = Column.within_fraction("weight", 0.01)
+  (far, near, too_near) = each(("100", "99", "98.999"), ("-1e-30", "-0.99e-30", "-0.989e-30"))
+  expect column.matches(far, near) and column.matches(near, far)
+  expect not column.matches(far, too_near) and not column.matches(too_near, far)
+  expect not column.matches("0", far)
+}
+
+test "no tolerance lets a number match a null or a word" {
+  column = each(Column.within("price", 1e300), Column.within_fraction("price", 5.0))
+  expect not column.matches("0", each("", "NaN", "n/a", " 0")) and not column.matches("0", none)
+  expect not column.matches("NaN", "nan") and not column.matches(none, "0")
+  expect column.matches("NaN", "NaN") and column.matches(none, none)
+}
+
+test "every tolerance can be used" (tolerance: Tolerance) {
+  expect Column.within("price", tolerance).matches("0", "{tolerance}")
+}
+
+test "a tolerance can't be negative, infinite or NaN" {
+  expect Tolerance.of(each(-0.01, F64.infinity(), 0.0 / 0.0)) is none
+}
+
 fn null_became_blank(left: Cell, right: Cell) -> Bool { left is none and right == "" }
 
 test "a custom rule sees nulls, and knows left from right" {
