@@ -2,7 +2,16 @@
 
 part of tablediff
 
-pub data Report { left: Counts, right: Counts }
+// Each list of examples is in the order of its keys.
+pub data Report<K> {
+  left: Counts,
+  right: Counts,
+  // One for each column, in the order that they were given.
+  columns: List<ColumnSummary<K>>,
+  unmatched_left_examples: List<Row<K>>,
+  unmatched_right_examples: List<Row<K>>,
+  duplicate_examples: List<Duplicate<K>>,
+}
 
 // What became of one source's rows. Each is in exactly one of the last four counts.
 pub data Counts {
@@ -16,6 +25,22 @@ pub data Counts {
   // Its key is repeated in one source or both, so it wasn't paired.
   duplicate: Size = 0,
 }
+
+// What became of one column, in the rows that were paired.
+pub data ColumnSummary<K> {
+  name: Text,
+  changed: Size = 0,
+  // The cells weren't identical, but the column's rule allowed it.
+  tolerated: Size = 0,
+  // The first few pairs in which it changed.
+  examples: List<Pair<K>> = [],
+}
+
+// The cells of two rows that were paired.
+pub data Pair<K> { key: K, left: List<Cell>, right: List<Cell> }
+
+// A key that's repeated in one source or both, and the rows that each has for it.
+pub data Duplicate<K> { key: K, left: Group<K>, right: Group<K> }
 
 // Whether every row of both sources is equal to its counterpart.
 pub fn Report.is_intact(self) -> Bool { @left.equal == @left.rows and @right.equal == @right.rows }

@@ -39,7 +39,7 @@ WrongWidth<K: Shown> is Shown {
 
 // The rows of one source that have the same key. Only the first few are kept, since there may be
 // millions.
-data Group<K> { count: Size = 0, first_rows: List<Row<K>> = [] }
+pub data Group<K> { count: Size = 0, first_rows: List<Row<K>> = [] }
 
 // A position in a source. It reads one row ahead, to find where a group ends.
 type Cursor<K: Owned> {

@@ -2,39 +2,72 @@
 
 part of tablediff
 
-type Tally { columns: List<Column>, left: Counts = Counts {}, right: Counts = Counts {} }
+type Tally<K: Owned> { columns: List<Column>, options: Options, report: Report<K> }
 
-fn Tally.new(columns: [Column]) -> Tally { Tally { columns } }
+fn Tally.new(columns: [Column], options: Options) -> Tally<K> {
+  report = Report<K> {
+    left: Counts {},
+    right: Counts {},
+    columns: columns.map(column => ColumnSummary<K> { name: column.name }),
+    unmatched_left_examples: [],
+    unmatched_right_examples: [],
+    duplicate_examples: [],
+  }
+
+  Tally { columns, options, report }
+}
 
 // Counts all the rows that the two sources have for one key.
-fn Tally.add<K: Owned>(edit self, left: Group<K>, right: Group<K>) {
-  @left.rows += left.count
-  @right.rows += right.count
+fn Tally.add<K: Owned + Copy>(edit self, key: K, take left: Group<K>, take right: Group<K>) {
+  @report.left.rows += left.count
+  @report.right.rows += right.count
 
   if left.count > 1 or right.count > 1 {
-    @left.duplicate += left.count
-    @right.duplicate += right.count
-  } else if left.count == 1 and right.count == 1 {
-    @add_pair(left.first_rows[0], right.first_rows[0])
+    @report.left.duplicate += left.count
+    @report.right.duplicate += right.count
+    offer(edit @report.duplicate_examples, Duplicate { key, left, right }, @options)
+  } else if right.count == 0 {
+    @report.left.unmatched += 1
+    offer(edit @report.unmatched_left_examples, left.first_rows[0], @options)
+  } else if left.count == 0 {
+    @report.right.unmatched += 1
+    offer(edit @report.unmatched_right_examples, right.first_rows[0], @options)
   } else {
-    @left.unmatched += left.count
-    @right.unmatched += right.count
+    @add_pair(Pair { key, left: only_cells(left), right: only_cells(right) })
   }
 }
 
-fn Tally.add_pair<K: Owned>(edit self, left: Row<K>, right: Row<K>) {
+fn Tally.add_pair<K: Owned + Copy>(edit self, pair: Pair<K>) {
   var is_changed = false
   for at, column in @columns {
-    if not column.matches(left.cells[at], right.cells[at]) { is_changed = true }
+    if pair.left[at] == pair.right[at] { continue }
+
+    edit summary = @report.columns[at]
+    if column.matches(pair.left[at], pair.right[at]) {
+      summary.tolerated += 1
+    } else {
+      summary.changed += 1
+      offer(edit summary.examples, pair, @options)
+      is_changed = true
+    }
   }
 
   if is_changed {
-    @left.changed += 1
-    @right.changed += 1
+    @report.left.changed += 1
+    @report.right.changed += 1
   } else {
-    @left.equal += 1
-    @right.equal += 1
+    @report.left.equal += 1
+    @report.right.equal += 1
   }
 }
 
-fn Tally.report(take self) -> Report { Report { left: @left, right: @right } }
+fn only_cells<K: Owned>(take group: Group<K>) -> List<Cell> {
+  require group.count == 1
+
+  var rows = take group.first_rows
+  rows.remove(0).cells
+}
+
+fn offer<T: Owned + Copy>(edit examples: List<T>, example: T, options: Options) {
+  if examples.size < options.max_examples { examples.push(example) }
+}

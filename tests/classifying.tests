@@ -1,7 +1,7 @@
 import tablediff { Counts, OutOfOrder, Report, Row, WrongWidth }
 import ./helpers { exact_columns, row, rows }
 
-fn compare(left: [Str], right: [Str]) -> Report {
+fn compare(left: [Str], right: [Str]) -> Report<Int> {
   tablediff.compare_lists(exact_columns(["name"]), rows(left), rows(right))
 }
 
