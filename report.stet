@@ -8,6 +8,10 @@ pub data Report<K> {
   right: Counts,
   // One for each column, in the order that they were given.
   columns: List<ColumnSummary<K>>,
+  // The commonest first. A tie goes to the one whose first row has the lower key.
+  combinations: List<Combination<K>>,
+  // How many different combinations there were, including those that aren't listed.
+  combination_count: Size,
   unmatched_left_examples: List<Row<K>>,
   unmatched_right_examples: List<Row<K>>,
   duplicate_examples: List<Duplicate<K>>,
@@ -35,6 +39,9 @@ pub data ColumnSummary<K> {
   // The first few pairs in which it changed.
   examples: List<Pair<K>> = [],
 }
+
+// The pairs in which these columns changed, and no others did.
+pub data Combination<K> { columns: List<Text>, count: Size, examples: List<Pair<K>> }
 
 // The cells of two rows that were paired.
 pub data Pair<K> { key: K, left: List<Cell>, right: List<Cell> }

@@ -3,11 +3,13 @@
 
 pub module
 
-part column, report, source, tally
+part column, combinations, report, source, tally
 
 pub data Options {
   // The most examples in each of a report's lists.
   max_examples: Size = 3,
+  // The most combinations of changed columns that a report lists.
+  max_combinations: Size = 10,
 }
 
 // Compares two sources whose keys are in ascending order. Each is a function that returns its next
@@ -31,7 +33,7 @@ pub fn compare<K: Ordered + Key + Copy + Owned, E>(
     tally.add(key, left_group, right_group)
   }
 
-  tally.report
+  tally.finish()
 }
 
 // Like `compare`, for rows that are already in memory.

@@ -2,19 +2,27 @@
 
 part of tablediff
 
-type Tally<K: Owned> { columns: List<Column>, options: Options, report: Report<K> }
+type Tally<K: Owned> {
+  columns: List<Column>,
+  options: Options,
+  // Its combinations are only filled in by `finish`.
+  report: Report<K>,
+  combinations: CombinationTally<K>,
+}
 
 fn Tally.new(columns: [Column], options: Options) -> Tally<K> {
   report = Report<K> {
     left: Counts {},
     right: Counts {},
     columns: columns.map(column => ColumnSummary<K> { name: column.name }),
+    combinations: [],
+    combination_count: 0,
     unmatched_left_examples: [],
     unmatched_right_examples: [],
     duplicate_examples: [],
   }
 
-  Tally { columns, options, report }
+  Tally { columns, options, report, combinations: CombinationTally { options } }
 }
 
 // Counts all the rows that the two sources have for one key.
@@ -38,7 +46,7 @@ fn Tally.add<K: Owned + Copy>(edit self, key: K, take left: Group<K>, take right
 }
 
 fn Tally.add_pair<K: Owned + Copy>(edit self, pair: Pair<K>) {
-  var is_changed = false
+  var changed_positions = List<Size>()
   for at, column in @columns {
     if pair.left[at] == pair.right[at] { continue }
 
@@ -48,17 +56,25 @@ fn Tally.add_pair<K: Owned + Copy>(edit self, pair: Pair<K>) {
     } else {
       summary.changed += 1
       offer(edit summary.examples, pair, @options)
-      is_changed = true
+      changed_positions.push(at)
     }
   }
 
-  if is_changed {
-    @report.left.changed += 1
-    @report.right.changed += 1
-  } else {
+  if changed_positions.is_empty() {
     @report.left.equal += 1
     @report.right.equal += 1
+  } else {
+    @report.left.changed += 1
+    @report.right.changed += 1
+    @combinations.add(changed_positions, pair)
   }
+}
+
+fn Tally.finish<K: Owned + Copy>(take self) -> Report<K> {
+  var report = take @report
+  report.combination_count = @combinations.counts.size
+  report.combinations = @combinations.commonest(@columns)
+  report
 }
 
 fn only_cells<K: Owned>(take group: Group<K>) -> List<Cell> {

@@ -1,0 +1,30 @@
+// Counts how often each set of columns changes together.
+
+part of tablediff
+
+type CombinationTally<K: Owned> {
+  options: Options,
+  // A key is the positions of the columns that changed, in ascending order. Nothing is removed, so
+  // an entry's own position serves as its id, and says when it was first seen.
+  counts: Map<List<Size>, Size> = Map(),
+  examples_by_id: Map<Int, List<Pair<K>>> = Map(),
+}
+
+fn CombinationTally.add<K: Owned + Copy>(edit self, positions: [Size], pair: Pair<K>) {
+  id = @counts.position_or_insert(positions, 0)
+  @counts.value_at(id) += 1
+  offer(edit @examples_by_id.get_or_insert(id, []), pair, @options)
+}
+
+fn CombinationTally.commonest<K: Owned + Copy>(self, columns: [Column]) -> List<Combination<K>> {
+  @ranked(@examples_by_id.keys()).first_items(@options.max_combinations).map(id => Combination {
+    columns: @counts.key_at(id).map(at => columns[at].name),
+    count: @counts.value_at(id),
+    examples: @examples_by_id[id],
+  })
+}
+
+// The commonest comes first, and a tie goes to the one that was seen first.
+fn CombinationTally.ranked(self, ids: [Int]) -> List<Int> {
+  ids.sorted_by(id => (-@counts.value_at(id), id))
+}

@@ -1,0 +1,47 @@
+import tablediff { Options, Report }
+import ./helpers { exact_columns, rows }
+
+// Each pattern is a row's new cells, which were all "0" before. The keys count from 1.
+fn compare(patterns: [Str], options: Options = Options {}) -> Report<Int> {
+  var left = List<Text>(), right = List<Text>()
+  for at, pattern in patterns {
+    left.push("{at + 1} 0 0 0")
+    right.push("{at + 1} {pattern}")
+  }
+
+  tablediff.compare_lists(
+    exact_columns(["city", "zip", "phone"]),
+    rows(left.map(line => line[..])),
+    rows(right.map(line => line[..])),
+    options,
+  )
+}
+
+fn summary(report: Report<Int>) -> List<Text> {
+  report.combinations.map(it => "{it.columns.join("+")} {it.count} {it.examples.map(p => p.key)}")
+}
+
+test "the commonest combination comes first, with its first few rows" {
+  report = compare(["0 0 1", "1 1 0", "0 0 0", "2 2 0", "1 1 0", "1 1 0"])
+  expect summary(report) == ["city+zip 4 [2, 4, 5]", "phone 1 [1]"]
+}
+
+test "a row counts toward its whole combination, and not toward the parts" {
+  expect summary(compare(["1 1 1", "1 1 1", "1 0 0"])) == ["city+zip+phone 2 [1, 2]", "city 1 [3]"]
+}
+
+test "a tie goes to the combination that was seen first" {
+  expect summary(compare(["0 0 1", "1 0 0", "1 0 0", "0 0 1"]))
+    == ["phone 2 [1, 4]", "city 2 [2, 3]"]
+}
+
+test "combinations that aren't listed are still counted" {
+  report = compare(["1 0 0", "0 1 0", "0 0 1", "0 0 1"], Options { max_combinations: 1 })
+  expect summary(report) == ["phone 2 [3, 4]"]
+  expect report.combination_count == 3 and report.left.changed == 4
+}
+
+test "equal rows have no combination" {
+  report = compare(["0 0 0"])
+  expect report.combinations.is_empty() and report.combination_count == 0
+}
