@@ -1,0 +1,183 @@
+// Checks whole reports against a slow model, which is written from the spec and shares no code with
+// the package. It looks every key up in both lists, and doesn't merge them.
+
+import tablediff {
+  Cell, Column, ColumnSummary, Combination, Counts, Duplicate, Group, Options, OutOfOrder, Pair,
+  Report, Row,
+}
+
+// There are few keys and values, so that they often coincide.
+type SmallKey = Int where 0 <= it <= 15
+type Value = null | lower | upper | one | one_and_a_half | two
+type Limit = Int where 0 <= it <= 4
+
+data Draft { key: SmallKey, values: [Value; 3] }
+
+table cell_of(value: Value) -> Cell {
+  :null           => none
+  :lower          => "a"
+  :upper          => "A"
+  :one            => "1"
+  :one_and_a_half => "1.5"
+  :two            => "2"
+}
+
+const names: List<Text> = ["exact", "blind", "near"]
+
+fn columns() -> List<Column> {
+  [Column.exact("exact"), Column.case_blind("blind"), Column.within("near", 0.5)]
+}
+
+// Each rule is spelled out as the unequal cells that it accepts.
+fn is_changed(pair: Pair<Int>, at: Int) -> Bool {
+  both = [pair.left[at] else "null", pair.right[at] else "null"].sorted().join(" ")
+  pair.left[at] != pair.right[at] and match names[at] {
+    "blind" => both != "A a"
+    "near" => both != "1 1.5" and both != "1.5 2"
+    else => true
+  }
+}
+
+fn changed_names(pair: Pair<Int>) -> List<Text> {
+  [0, 1, 2].filter(at => is_changed(pair, at)).map(at => names[at])
+}
+
+fn with_key(rows: [Row<Int>], key: Int) -> List<Row<Int>> { rows.filter(row => row.key == key) }
+
+fn pairs_of(left: [Row<Int>], right: [Row<Int>]) -> List<Pair<Int>> {
+  left.filter_map(row => {
+    [other] = with_key(right, row.key) else return none
+    if with_key(left, row.key).size > 1 { return none }
+    Pair { key: row.key, left: row.cells, right: other.cells }
+  })
+}
+
+fn unmatched_in(rows: [Row<Int>], others: [Row<Int>]) -> List<Row<Int>> {
+  rows.filter(row => with_key(rows + others, row.key).size == 1)
+}
+
+fn is_repeated(key: Int, left: [Row<Int>], right: [Row<Int>]) -> Bool {
+  with_key(left, key).size > 1 or with_key(right, key).size > 1
+}
+
+fn counts_of(rows: [Row<Int>], others: [Row<Int>]) -> Counts {
+  Counts {
+    rows: rows.size,
+    equal: pairs_of(rows, others).count(pair => changed_names(pair).is_empty()),
+    changed: pairs_of(rows, others).count(pair => not changed_names(pair).is_empty()),
+    unmatched: unmatched_in(rows, others).size,
+    duplicate: rows.count(row => is_repeated(row.key, rows, others)),
+  }
+}
+
+fn group_of(rows: [Row<Int>], key: Int, few: Size) -> Group<Int> {
+  Group { count: with_key(rows, key).size, first_rows: with_key(rows, key).first_items(few) }
+}
+
+fn model(left: [Row<Int>], right: [Row<Int>], options: Options) -> Report<Int> {
+  few = options.max_examples
+  pairs = pairs_of(left, right)
+
+  var combinations = List<Combination<Int>>()
+  for pair in pairs {
+    changed = changed_names(pair)
+    if changed.is_empty() or combinations.any(seen => seen.columns == changed) { continue }
+    alike = pairs.filter(other => changed_names(other) == changed)
+    combinations.push(Combination {
+      columns: changed,
+      count: alike.size,
+      examples: alike.first_items(few),
+    })
+  }
+
+  combinations.sort_by(combination => -combination.count)
+  repeated_keys = Set.of((left + right).map(row => row.key))
+    .keys()
+    .sorted()
+    .filter(key => is_repeated(key, left, right))
+
+  Report {
+    left: counts_of(left, right),
+    right: counts_of(right, left),
+    columns: [0, 1, 2].map(at => ColumnSummary {
+      name: names[at],
+      changed: pairs.count(pair => is_changed(pair, at)),
+      tolerated: pairs.count(pair => pair.left[at] != pair.right[at] and not is_changed(pair, at)),
+      examples: pairs.filter(pair => is_changed(pair, at)).first_items(few),
+    }),
+    combinations: combinations.first_items(options.max_combinations),
+    combination_count: combinations.size,
+    unmatched_left_examples: unmatched_in(left, right).first_items(few),
+    unmatched_right_examples: unmatched_in(right, left).first_items(few),
+    duplicate_examples: repeated_keys.first_items(few).map(key => Duplicate {
+      key,
+      left: group_of(left, key, few),
+      right: group_of(right, key, few),
+    }),
+  }
+}
+
+fn rows_of(drafts: [Draft]) -> List<Row<Int>> {
+  drafts.map(draft => Row { key: Int(draft.key), cells: draft.values.map(value => cell_of(value)) })
+}
+
+fn expect_agreement(left: [Row<Int>], right: [Row<Int>], options: Options) {
+  expect tablediff.compare_lists(columns(), left, right, options) == model(left, right, options)
+}
+
+test "it agrees with the model on any sorted rows" (
+  left: [Draft],
+  right: [Draft],
+  max_examples: Limit,
+  max_combinations: Limit,
+) {
+  expect_agreement(
+    rows_of(left).sorted_by(row => row.key),
+    rows_of(right).sorted_by(row => row.key),
+    Options { max_examples, max_combinations },
+  )
+}
+
+// Unrelated sources have few pairs, so this one gives both the same keys.
+test "it agrees with the model when every row is paired" (
+  versions: [(Draft, Draft)],
+  max_examples: Limit,
+  max_combinations: Limit,
+) {
+  var left = rows_of(versions.map(both => both.0)), right = rows_of(versions.map(both => both.1))
+  for at in 0..versions.size {
+    left[at].key = at
+    right[at].key = at
+  }
+
+  expect_agreement(left, right, Options { max_examples, max_combinations })
+}
+
+test "unsorted rows are refused, and the first key that's out of order is named" (
+  drafts: [Draft],
+  others: [Draft],
+  is_left: Bool,
+) {
+  rows = rows_of(drafts)
+  sorted = rows_of(others).sorted_by(row => row.key)
+  (left, right) = if is_left { (rows, sorted) } else { (sorted, rows) }
+
+  for at in 1..rows.size {
+    if rows[at].key >= rows[at - 1].key { continue }
+
+    _ = tablediff.compare_lists(columns(), left, right) catch OutOfOrder(found) {
+      expect found == OutOfOrder {
+        side: if is_left { :left } else { :right },
+        row_number: at + 1,
+        key: rows[at].key,
+        previous_key: rows[at - 1].key,
+      }
+
+      return
+    }
+
+    panic("unsorted rows were accepted")
+  }
+
+  expect_agreement(left, right, Options {})
+}
