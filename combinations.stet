@@ -4,6 +4,8 @@ part of tablediff
 
 type CombinationTally<K: Owned> {
   options: Options,
+  // How many combinations keep their examples, beyond those that would be listed now.
+  runners_up: Size = 1000,
   // A key is the positions of the columns that changed, in ascending order. Nothing is removed, so
   // an entry's own position serves as its id, and says when it was first seen.
   counts: Map<List<Size>, Size> = Map(),
@@ -14,6 +16,17 @@ fn CombinationTally.add<K: Owned + Copy>(edit self, positions: [Size], pair: Pai
   id = @counts.position_or_insert(positions, 0)
   @counts.value_at(id) += 1
   offer(edit @examples_by_id.get_or_insert(id, []), pair, @options)
+
+  kept = @options.max_combinations + @runners_up
+  if @examples_by_id.size > 2 * kept { @keep_examples_of_commonest(kept) }
+}
+
+// In a wide table, nearly every row may have its own combination, and their examples would then add
+// up to both sources. One that loses its examples here can only rise into the report by occurring
+// again, which gives it a new one.
+fn CombinationTally.keep_examples_of_commonest(edit self, kept: Int) {
+  ids = @ranked(@examples_by_id.keys())
+  for id in ids[kept..] { _ = @examples_by_id.swap_remove(id) }
 }
 
 fn CombinationTally.commonest<K: Owned + Copy>(self, columns: [Column]) -> List<Combination<K>> {

@@ -40,7 +40,8 @@ pub data ColumnSummary<K> {
   examples: List<Pair<K>> = [],
 }
 
-// The pairs in which these columns changed, and no others did.
+// The pairs in which these columns changed, and no others did. The examples are the first few, or
+// later ones if it was rare at first among thousands of other combinations.
 pub data Combination<K> { columns: List<Text>, count: Size, examples: List<Pair<K>> }
 
 // The cells of two rows that were paired.
