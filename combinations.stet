@@ -32,6 +32,7 @@ fn CombinationTally.keep_examples_of_commonest(edit self, kept: Int) {
 fn CombinationTally.commonest<K: Owned + Copy>(self, columns: [Column]) -> List<Combination<K>> {
   @ranked(@examples_by_id.keys()).first_items(@options.max_combinations).map(id => Combination {
     columns: @counts.key_at(id).map(at => columns[at].name),
+    positions: @counts.key_at(id),
     count: @counts.value_at(id),
     examples: @examples_by_id[id],
   })

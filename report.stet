@@ -42,7 +42,13 @@ pub data ColumnSummary<K> {
 
 // The pairs in which these columns changed, and no others did. The examples are the first few, or
 // later ones if it was rare at first among thousands of other combinations.
-pub data Combination<K> { columns: List<Text>, count: Size, examples: List<Pair<K>> }
+pub data Combination<K> {
+  columns: List<Text>,
+  // Where those columns are in a row's cells.
+  positions: List<Size>,
+  count: Size,
+  examples: List<Pair<K>>,
+}
 
 // The cells of two rows that were paired.
 pub data Pair<K> { key: K, left: List<Cell>, right: List<Cell> }

@@ -13,9 +13,9 @@ pub type Side = left | right
 // A row's key was less than the one before it. Rows are numbered from 1.
 pub data OutOfOrder<K> { side: Side, row_number: Size, key: K, previous_key: K }
 
-OutOfOrder<K: Shown> is Shown {
+OutOfOrder<K: Shown + Copy> is Shown {
   fn text(self) -> Text {
-    "key {@key} is out of order: it follows {@previous_key}, "
+    "key {literal(@key)} is out of order: it follows {literal(@previous_key)}, "
       + "in row {@row_number} of the {@side.name} source"
   }
 }
@@ -29,9 +29,9 @@ pub data WrongWidth<K> {
   column_count: Size,
 }
 
-WrongWidth<K: Shown> is Shown {
+WrongWidth<K: Shown + Copy> is Shown {
   fn text(self) -> Text {
-    "key {@key} has {@cell_count.with_noun("cell", "cells")} "
+    "key {literal(@key)} has {@cell_count.with_noun("cell", "cells")} "
       + "for {@column_count.with_noun("column", "columns")}, "
       + "in row {@row_number} of the {@side.name} source"
   }

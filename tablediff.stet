@@ -3,7 +3,7 @@
 
 pub module
 
-part column, combinations, report, source, tally
+part column, combinations, printing, report, source, tally
 
 pub data Options {
   // The most examples in each of a report's lists.

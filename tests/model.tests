@@ -85,6 +85,7 @@ fn model(left: [Row<Int>], right: [Row<Int>], options: Options) -> Report<Int> {
     alike = pairs.filter(other => changed_names(other) == changed)
     combinations.push(Combination {
       columns: changed,
+      positions: [Size(0), 1, 2].filter(at => is_changed(pair, at)),
       count: alike.size,
       examples: alike.first_items(few),
     })

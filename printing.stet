@@ -1,0 +1,126 @@
+// A report as text, for a person to read.
+
+part of tablediff
+
+import printf
+import unicode
+
+Report<K: Shown + Copy> is Shown {
+  fn text(self) -> Text {
+    sections = [
+      if @is_intact() { "The data is intact." } else { "The data differs." },
+      counts_table(@left, @right),
+      columns_table(@columns),
+      combinations_section(self),
+      section("Changes in each column:", column_examples(@columns)),
+      section("Only on the left:", unmatched_lines(@unmatched_left_examples, @left.unmatched)),
+      section("Only on the right:", unmatched_lines(@unmatched_right_examples, @right.unmatched)),
+      section("Duplicate keys:", @duplicate_examples.flat_map(it => duplicate_lines(it))),
+    ]
+
+    sections.filter(text => not text.is_empty()).join("\n\n")
+  }
+}
+
+fn counts_table(left: Counts, right: Counts) -> Text {
+  table_of(
+    ["rows", "left", "right"],
+    [
+      ("equal", left.equal, right.equal),
+      ("changed", left.changed, right.changed),
+      ("unmatched", left.unmatched, right.unmatched),
+      ("duplicate", left.duplicate, right.duplicate),
+      ("total", left.rows, right.rows),
+    ],
+  )
+}
+
+fn columns_table<K>(columns: [ColumnSummary<K>]) -> Text {
+  if columns.is_empty() { return "" }
+  table_of(
+    ["column", "changed", "tolerated"],
+    columns.map(column => (column.name, column.changed, column.tolerated)),
+  )
+}
+
+fn table_of(take heading: List<Text>, rows: [(Text, Size, Size)]) -> Text {
+  var lines: List<List<Text>> = [heading]
+  for (name, first, second) in rows {
+    lines.push([name, first.with_commas(), second.with_commas()])
+  }
+
+  unicode.format_table(lines, [:left, :right, :right]).trim_end()
+}
+
+fn combinations_section<K: Shown + Copy>(report: Report<K>) -> Text {
+  var lines = List<Text>()
+  for combination in report.combinations {
+    lines.push("{combination.columns.join(" + ")}: {rows_phrase(combination.count)}")
+    for pair in combination.examples {
+      changes = combination.positions.map(at => "{report.columns[at].name} {change(pair, at)}")
+      lines.push("  key {literal(pair.key)}: {changes.join(", ")}")
+    }
+  }
+
+  unlisted = report.combination_count - report.combinations.size
+  if unlisted > 0 {
+    row_count = report.left.changed - report.combinations.sum(combination => combination.count)
+    lines.push(
+      "{unlisted.with_noun("other combination", "other combinations")}: {rows_phrase(row_count)}"
+    )
+  }
+
+  section("Columns that changed together:", lines)
+}
+
+fn column_examples<K: Shown + Copy>(columns: [ColumnSummary<K>]) -> List<Text> {
+  var lines = List<Text>()
+  for at, column in columns {
+    if not column.examples.is_empty() { lines.push("{column.name}: {rows_phrase(column.changed)}") }
+    for pair in column.examples { lines.push("  key {literal(pair.key)}: {change(pair, at)}") }
+  }
+
+  lines
+}
+
+fn unmatched_lines<K: Shown + Copy>(rows: [Row<K>], count: Size) -> List<Text> {
+  var lines = rows.map(row => "key {literal(row.key)}: {cells_text(row.cells)}")
+  if 0 < rows.size < count { lines.push("and {(count - rows.size).with_commas()} more") }
+  lines
+}
+
+fn duplicate_lines<K: Shown + Copy>(duplicate: Duplicate<K>) -> List<Text> {
+  var lines: List<Text> = [
+    "key {literal(duplicate.key)}: {rows_phrase(duplicate.left.count)} on the left, "
+      + "{duplicate.right.count.with_commas()} on the right",
+  ]
+
+  for row in duplicate.left.first_rows { lines.push("  left:  {cells_text(row.cells)}") }
+  for row in duplicate.right.first_rows { lines.push("  right: {cells_text(row.cells)}") }
+  lines
+}
+
+// A section with no lines is left out.
+fn section(heading: Str, lines: [Text]) -> Text {
+  if lines.is_empty() { return "" }
+  heading + lines.map(line => "\n  {printf.replace_control_chars(line.trim_end())}").join("")
+}
+
+fn rows_phrase(count: Int) -> Text { count.with_noun("row", "rows") }
+
+fn change<K>(pair: Pair<K>, at: Int) -> Text {
+  "{cell_text(pair.left[at])} -> {cell_text(pair.right[at])}"
+}
+
+fn cells_text(cells: [Cell]) -> Text { cells.map(cell => cell_text(cell)).join(", ") }
+
+fn cell_text(cell: Cell) -> Text {
+  if cell is some(text) { literal(text) } else { "null" }
+}
+
+// Prints a value as it would be inside a list, where text is quoted and escaped. That shows a stray
+// space, and keeps a cell from being taken for a null or from sending commands to a terminal.
+fn literal<T: Shown + Copy>(value: T) -> Text {
+  in_brackets = "{[value]}"
+  printf.replace_control_chars(in_brackets[1..in_brackets.size - 1])
+}
