@@ -1,0 +1,94 @@
+// A program that uses the package. It checks a customer table that was exported as CSV before and
+// after a move, reading both files a line at a time. Try it on before.csv and after.csv, which are
+// beside this file. It exits with 0 if the data is intact, 1 if it differs and 2 if it can't tell.
+
+import csv
+import io
+import streams
+import system
+import tablediff { Cell, Column, Report, Row }
+
+fn customer_columns() -> List<Column> {
+  [
+    Column.exact("name"),
+    Column.case_blind("email"),
+    Column.exact("city"),
+    Column.exact("postcode"),
+    Column.within("balance", 0.01),
+    Column.custom("phone", same_digits),
+  ]
+}
+
+fn same_digits(left: Cell, right: Cell) -> Bool {
+  digits = digits_of(left else "")
+  not digits.is_empty() and digits == digits_of(right else "")
+}
+
+fn digits_of(phone: Str) -> List<u8> { phone.bytes.filter(byte => byte.is_digit()) }
+
+type Export { path: Path, file: io.File, lines: streams.LineReader, rows: csv.LineReader }
+
+data BadExport { file: Text, line: Int, problem: Text }
+
+BadExport is Shown {
+  fn text(self) -> Text { "{@file}, line {@line}: {@problem}" }
+}
+
+fn Export.open(path: Path) -> Export {
+  Export {
+    path,
+    file: io.open(path),
+    lines: streams.LineReader.new(system.no_limit),
+    rows: csv.named_line_reader(','),
+  }
+}
+
+fn Export.next_row(edit self, columns: [Column]) -> Row<Int>? {
+  loop {
+    has_line = @file.next_line(edit @lines)
+    outcome = if has_line { @rows.add_line(@lines.line_with_ending()) } else { @rows.end() }
+    match outcome {
+      :row => return @current_row(columns)
+      :invalid(reason) => fail @problem("{reason.message()}")
+      :need_input => if not has_line { return none }
+    }
+  }
+}
+
+// Cells are found by name, so the two files may have their columns in different orders.
+fn Export.current_row(self, columns: [Column]) -> Row<Int> {
+  Row {
+    // As a number, 9 comes before 10. A Text key would need the files sorted the other way.
+    key: @cell("id").to_int() else fail @problem("the id isn't a whole number"),
+    cells: columns.map(column => some(@cell(column.name))),
+  }
+}
+
+fn Export.cell(self, name: Str) -> Text {
+  @rows.get(name) else fail @problem("there's no column called {name}")
+}
+
+fn Export.problem(self, problem: Text) -> BadExport {
+  BadExport { file: "{@path}", line: @rows.line, problem }
+}
+
+fn compare_files(before_path: Path, after_path: Path) -> Report<Int> {
+  columns = customer_columns()
+  var before = Export.open(before_path), after = Export.open(after_path)
+  tablediff.compare(columns, () => before.next_row(columns), () => after.next_row(columns))
+}
+
+fn main() -> u8 {
+  [before, after] = Env.args() else {
+    Log.line("usage: demo BEFORE.csv AFTER.csv")
+    return 2
+  }
+
+  report = compare_files("{before}", "{after}") catch e {
+    Log.line("can't compare them: {e}")
+    return 2
+  }
+
+  Console.print("{report}")
+  if report.is_intact() { 0 } else { 1 }
+}
