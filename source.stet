@@ -41,38 +41,106 @@ WrongWidth<K: Shown + Copy> is Shown {
 // millions.
 pub data Group<K> { count: Size = 0, first_rows: List<Row<K>> = [] }
 
-// A position in a source. It reads one row ahead, to find where a group ends.
+// A group, and for proofs, all the rows that it stands for.
+type Run<K: Owned> { group: Group<K> = Group {}, rows: ProofOnly<List<Row<K>>> = proof_only([]) }
+
+spec fn Run.is_sound(self) -> Bool {
+  @group.count == @rows.size
+    and @group.first_rows.size <= @rows.size
+    and if @rows.size > 0 {
+      @group.first_rows.size > 0 and identical(@group.first_rows[0], @rows[0])
+    }
+}
+
+// A position in a source. It reads one row ahead, to find where a run of equal keys ends.
 type Cursor<K: Owned> {
   side: Side,
   column_count: Size,
   rows_read: Size = 0,
-  // The first row that isn't in a group yet, or none if the source has ended.
+  // The first row that isn't in a run yet, or none if the source has ended.
   head: Row<K>? = none,
+  // Every row that the source has returned, and whether it has returned none.
+  given: ProofOnly<List<Row<K>>> = proof_only([]),
+  has_ended: ProofOnly<Bool> = proof_only(false),
+  // The rows that are in runs.
+  taken: ProofOnly<List<Row<K>>> = proof_only([]),
 }
 
-// Reads a source's first row.
-fn Cursor.start<K: Owned + Copy, E>(
-  side: Side,
-  column_count: Size,
-  next_row: fn() -> Row<K>? fails E,
-) -> Cursor<K> {
-  var cursor = Cursor<K> { side, column_count }
-  cursor.read_head(next_row)
-  cursor
+// The rows so far are fit to compare, and none has been lost on its way into a run.
+spec fn Cursor.is_sound<K: Owned + Ordered>(self) -> Bool {
+  @rows_read == @given.size
+    and is_ascending(@given)
+    and @has_ended == (@head is none)
+    and if @head is some(row) {
+      identical(@given, @taken + [row]) and row.cells.size == @column_count
+    } else {
+      identical(@given, @taken)
+    }
+}
+
+spec fn is_ascending<K: Owned + Ordered>(rows: [Row<K>]) -> Bool {
+  every at in 1..rows.size { rows[at - 1].key <= rows[at].key }
+}
+
+// The refusal names the last row that was read, which really is out of order.
+spec fn Cursor.stopped_at_disorder<K: Owned + Ordered>(self, refusal: OutOfOrder<K>) -> Bool {
+  refusal.side == @side
+    and 2 <= refusal.row_number == @given.size
+    and refusal.key == @given[@given.size - 1].key
+    and refusal.previous_key == @given[@given.size - 2].key
+    and refusal.key < refusal.previous_key
+}
+
+// The refusal names the last row that was read, which really has the wrong width.
+spec fn Cursor.stopped_at_width<K: Owned + Ordered>(self, refusal: WrongWidth<K>) -> Bool {
+  refusal.side == @side
+    and 1 <= refusal.row_number == @given.size
+    and refusal.key == @given[@given.size - 1].key
+    and @given[@given.size - 1].cells.size != @column_count
 }
 
 // Takes the rows at the cursor that have this key, of which there may be none.
-fn Cursor.take_group<K: Owned + Copy + Ordered, E>(
+fn Cursor.take_run<K: Owned + Copy + Ordered, E>(
   edit self,
   key: K,
   max_kept: Size,
   next_row: fn() -> Row<K>? fails E,
-) -> Group<K> {
-  var group = Group<K> {}
+) -> Run<K> {
+  proved require @is_sound() and max_kept >= 1
+  proved require if @head is some(head) { key <= head.key }
+  claim @side == old @side and @column_count == old @column_count
+  claim if succeeds { @is_sound() and result.is_sound() }
+  claim if succeeds { identical(@taken, old @taken + result.rows) }
+  claim if succeeds {
+    every row in result.rows { row.key == key and row.cells.size == @column_count }
+  }
+
+  claim if succeeds {
+    (result.rows.size > 0) == (old @head is some(head) and head.key == key)
+  }
+
+  claim if succeeds and @head is some(head) { key < head.key }
+  claim if succeeds and result.rows.size == 0 { identical(@head, old @head) }
+  claim if fails OutOfOrder(refusal) { @stopped_at_disorder(refusal) }
+  claim if fails WrongWidth(refusal) { @stopped_at_width(refusal) }
+
+  var run = Run<K> {}
   while @head is some(head) and head.key == key {
+    invariant @is_sound() and run.is_sound()
+    invariant identical(@taken, old @taken + run.rows)
+    invariant every row in run.rows { row.key == key and row.cells.size == @column_count }
+    invariant if @head is some(next) { key <= next.key }
+    invariant if run.rows.size == 0 {
+      identical(@head, old @head)
+    } else {
+      old @head is some(first) and first.key == key
+    }
+
     row = @head.take() else panic("the loop has just seen this row")
-    group.count += 1
-    if group.first_rows.size < max_kept { group.first_rows.push(row) }
+    @taken = proof_only(@taken + [row])
+    run.rows = proof_only(run.rows + [row])
+    run.group.count += 1
+    if run.group.first_rows.size < max_kept { run.group.first_rows.push(row) }
 
     @read_head(next_row)
     if @head is some(next) and next.key < key {
@@ -80,11 +148,17 @@ fn Cursor.take_group<K: Owned + Copy + Ordered, E>(
     }
   }
 
-  group
+  run
 }
 
+// This is the only place where a source is called.
 fn Cursor.read_head<K: Owned + Copy, E>(edit self, next_row: fn() -> Row<K>? fails E) {
-  row = next_row() else return
+  row = next_row() else {
+    @has_ended = proof_only(true)
+    return
+  }
+
+  @given = proof_only(@given + [row])
   @rows_read += 1
   if row.cells.size != @column_count {
     fail WrongWidth {

@@ -22,18 +22,9 @@ pub fn compare<K: Ordered + Key + Copy + Owned, E>(
   next_right: fn() -> Row<K>? fails E,
   options: Options = Options {},
 ) -> Report<K> fails OutOfOrder<K> | WrongWidth<K> | E {
-  var left = Cursor<K>.start(:left, columns.size, next_left)
-  var right = Cursor<K>.start(:right, columns.size, next_right)
-  var tally = Tally<K>.new(columns, options)
-  max_kept = max(options.max_examples, 1)  // Pairing needs a row, even if examples don't.
-
-  while lowest_key(left.head, right.head) is some(key) {
-    left_group = left.take_group(key, max_kept, next_left)
-    right_group = right.take_group(key, max_kept, next_right)
-    tally.add(key, left_group, right_group)
-  }
-
-  tally.finish()
+  var left = Cursor<K> { side: :left, column_count: columns.size }
+  var right = Cursor<K> { side: :right, column_count: columns.size }
+  walk(columns, edit left, edit right, next_left, next_right, options)
 }
 
 // Like `compare`, for rows that are already in memory.
@@ -51,6 +42,48 @@ fn next_in<K: Copy + Owned>(rows: [Row<K>], edit at: Int) -> Row<K>? {
   row = try rows.get(at)
   at += 1
   row
+}
+
+// The body of `compare`. The cursors are parameters so that its claims can name the rows that the
+// sources gave.
+fn walk<K: Ordered + Copy + Owned, E>(
+  columns: [Column],
+  edit left: Cursor<K>,
+  edit right: Cursor<K>,
+  next_left: fn() -> Row<K>? fails E,
+  next_right: fn() -> Row<K>? fails E,
+  options: Options,
+) -> Report<K> {
+  proved require identical(left, Cursor<K> { side: :left, column_count: columns.size })
+  proved require identical(right, Cursor<K> { side: :right, column_count: columns.size })
+
+  // There's only a report if both sources were read to their ends, and were in order.
+  claim if succeeds { left.has_ended and right.has_ended }
+  claim if succeeds { is_ascending(left.given) and is_ascending(right.given) }
+
+  // A refusal names the row that's at fault, and nothing more is read from its source.
+  claim if fails OutOfOrder(refusal) {
+    left.stopped_at_disorder(refusal) or right.stopped_at_disorder(refusal)
+  }
+
+  claim if fails WrongWidth(refusal) {
+    left.stopped_at_width(refusal) or right.stopped_at_width(refusal)
+  }
+
+  var tally = Tally<K>.new(columns, options)
+  max_kept = max(options.max_examples, 1)  // Pairing needs a row, even if examples don't.
+
+  left.read_head(next_left)
+  right.read_head(next_right)
+  while lowest_key(left.head, right.head) is some(key) {
+    invariant left.is_sound() and right.is_sound()
+
+    left_run = left.take_run(key, max_kept, next_left)
+    right_run = right.take_run(key, max_kept, next_right)
+    tally.add(key, left_run.group, right_run.group)
+  }
+
+  tally.finish()
 }
 
 fn lowest_key<K: Ordered + Copy + Owned>(left: Row<K>?, right: Row<K>?) -> K? {
