@@ -78,6 +78,13 @@ spec fn Cursor.is_sound<K: Owned + Ordered>(self) -> Bool {
     }
 }
 
+// None of these rows can share a key with a row that's still to come, if the source is in order.
+spec fn Cursor.is_beyond<K: Owned + Ordered>(self, rows: [Row<K>]) -> Bool {
+  if @head is some(head) {
+    every row in rows { row.key < head.key }
+  }
+}
+
 spec fn is_ascending<K: Owned + Ordered>(rows: [Row<K>]) -> Bool {
   every at in 1..rows.size { rows[at - 1].key <= rows[at].key }
 }

@@ -3,7 +3,7 @@
 
 pub module
 
-part column, combinations, printing, report, source, tally
+part column, combinations, counting_lemmas, meaning, printing, report, source, tally
 
 pub data Options {
   // The most examples in each of a report's lists.
@@ -61,6 +61,15 @@ fn walk<K: Ordered + Copy + Owned, E>(
   claim if succeeds { left.has_ended and right.has_ended }
   claim if succeeds { is_ascending(left.given) and is_ascending(right.given) }
 
+  // Every row is counted exactly once.
+  claim if succeeds { result.left.rows == left.given.size and result.left.add_up() }
+  claim if succeeds {
+    result.right.rows == right.given.size and result.right.add_up()
+  }
+
+  // Each is counted as what it is, and so is each change in a column.
+  claim if succeeds { result.has_true_counts(columns, left.given, right.given) }
+
   // A refusal names the row that's at fault, and nothing more is read from its source.
   claim if fails OutOfOrder(refusal) {
     left.stopped_at_disorder(refusal) or right.stopped_at_disorder(refusal)
@@ -77,10 +86,32 @@ fn walk<K: Ordered + Copy + Owned, E>(
   right.read_head(next_right)
   while lowest_key(left.head, right.head) is some(key) {
     invariant left.is_sound() and right.is_sound()
+    invariant tally.stands_for(left.taken, right.taken) and identical(tally.columns, columns)
+    invariant left.is_beyond(left.taken) and left.is_beyond(right.taken)
+    invariant right.is_beyond(left.taken) and right.is_beyond(right.taken)
 
+    spec left_before = left.taken
+    spec right_before = right.taken
     left_run = left.take_run(key, max_kept, next_left)
     right_run = right.take_run(key, max_kept, next_right)
-    tally.add(key, left_run.group, right_run.group)
+    spec new_left = left_run.rows
+    spec new_right = right_run.rows
+    tally.add(key, left_run, right_run)
+    prove every side: Side {
+      every finding: Finding {
+        tally.report.stated_count(side, finding) == true_count(
+          on(side, left.taken, right.taken),
+          finding,
+          columns,
+          left.taken,
+          right.taken,
+        )
+      }
+    } by {
+      count_with_new_key(
+        side, finding, columns, key, left_before, right_before, new_left, new_right,
+      )
+    }
   }
 
   tally.finish()

@@ -10,6 +10,15 @@ type Tally<K: Owned> {
   combinations: CombinationTally<K>,
 }
 
+spec fn Tally.stands_for<K: Owned + Ordered>(self, left: [Row<K>], right: [Row<K>]) -> Bool {
+  @report.columns.size == @columns.size
+    and @report.left.rows == left.size
+    and @report.left.add_up()
+    and @report.right.rows == right.size
+    and @report.right.add_up()
+    and @report.has_true_counts(@columns, left, right)
+}
+
 fn Tally.new(columns: [Column], options: Options) -> Tally<K> {
   report = Report<K> {
     left: Counts {},
@@ -26,7 +35,31 @@ fn Tally.new(columns: [Column], options: Options) -> Tally<K> {
 }
 
 // Counts all the rows that the two sources have for one key.
-fn Tally.add<K: Owned + Copy>(edit self, key: K, take left: Group<K>, take right: Group<K>) {
+fn Tally.add<K: Owned + Copy>(edit self, key: K, take left_run: Run<K>, take right_run: Run<K>) {
+  proved require left_run.is_sound() and right_run.is_sound()
+  proved require left_run.rows.size + right_run.rows.size > 0
+  proved require @report.columns.size == @columns.size
+  spec left_rows = (old left_run).rows
+  spec right_rows = (old right_run).rows
+  claim identical(@columns, old @columns) and @report.columns.size == @columns.size
+  claim @report.left.rows == old @report.left.rows + left_rows.size
+  claim @report.right.rows == old @report.right.rows + right_rows.size
+  claim if (old @report.left).add_up() { @report.left.add_up() }
+  claim if (old @report.right).add_up() { @report.right.add_up() }
+  claim every side: Side {
+    every finding: Finding {
+      @report.stated_count(side, finding)
+        == (old @report).stated_count(side, finding)
+          + if is_found(finding, @columns, left_rows, right_rows) {
+            on(side, left_rows, right_rows).size
+          } else {
+            0
+          }
+    }
+  }
+
+  left = take left_run.group
+  right = take right_run.group
   @report.left.rows += left.count
   @report.right.rows += right.count
 
@@ -41,25 +74,33 @@ fn Tally.add<K: Owned + Copy>(edit self, key: K, take left: Group<K>, take right
     @report.right.unmatched += 1
     offer(edit @report.unmatched_right_examples, right.first_rows[0], @options)
   } else {
-    @add_pair(Pair { key, left: only_cells(left), right: only_cells(right) })
+    pair = Pair { key, left: only_cells(left), right: only_cells(right) }
+    prove identical(pair.left, left_rows[0].cells) and identical(pair.right, right_rows[0].cells)
+    prove is_found(:changed, @columns, left_rows, right_rows)
+      == differs(@columns, pair.left, pair.right)
+    prove is_found(:equal, @columns, left_rows, right_rows)
+      == not differs(@columns, pair.left, pair.right)
+    prove every at: Size {
+      is_found(:changed_in(at), @columns, left_rows, right_rows)
+        == differs_at(at, @columns, pair.left, pair.right)
+    }
+
+    @add_pair(pair)
   }
 }
 
 fn Tally.add_pair<K: Owned + Copy>(edit self, pair: Pair<K>) {
-  var changed_positions = List<Size>()
-  for at, column in @columns {
-    if pair.left[at] == pair.right[at] { continue }
-
-    edit summary = @report.columns[at]
-    if column.matches(pair.left[at], pair.right[at]) {
-      summary.tolerated += 1
-    } else {
-      summary.changed += 1
-      offer(edit summary.examples, pair, @options)
-      changed_positions.push(at)
-    }
+  proved require @report.columns.size == @columns.size
+  spec is_changed = differs(old @columns, pair.left, pair.right)
+  claim identical(@columns, old @columns) and @report.columns.size == @columns.size
+  claim @report.left.has_one_more_pair(old @report.left, is_changed)
+  claim @report.right.has_one_more_pair(old @report.right, is_changed)
+  claim every at in 0..@columns.size {
+    @report.columns[at].changed
+      == (old @report.columns)[at].changed + Int(differs_at(at, @columns, pair.left, pair.right))
   }
 
+  changed_positions = compare_cells(@columns, pair, edit @report.columns, @options)
   if changed_positions.is_empty() {
     @report.left.equal += 1
     @report.right.equal += 1
@@ -68,6 +109,53 @@ fn Tally.add_pair<K: Owned + Copy>(edit self, pair: Pair<K>) {
     @report.right.changed += 1
     @combinations.add(changed_positions, pair)
   }
+}
+
+spec fn Counts.has_one_more_pair(self, before: Counts, is_changed: Bool) -> Bool {
+  @equal == before.equal + Int(not is_changed)
+    and @changed == before.changed + Int(is_changed)
+    and @rows == before.rows
+    and @unmatched == before.unmatched
+    and @duplicate == before.duplicate
+}
+
+// Adds a pair to each column's summary, and returns the positions of the columns that changed.
+fn compare_cells<K: Owned + Copy>(
+  columns: [Column],
+  pair: Pair<K>,
+  edit summaries: [ColumnSummary<K>],
+  options: Options,
+) -> List<Size> {
+  proved require summaries.size == columns.size
+  claim result.is_empty() == not differs(columns, pair.left, pair.right)
+  claim every at in 0..columns.size {
+    summaries[at].changed
+      == (old summaries)[at].changed + Int(differs_at(at, columns, pair.left, pair.right))
+  }
+
+  var changed_positions = List<Size>()
+  for at, column in columns {
+    invariant changed_positions.is_empty()
+      == every done in 0..at { not differs_at(done, columns, pair.left, pair.right) }
+    invariant every other in 0..columns.size {
+      summaries[other].changed
+        == (old summaries)[other].changed
+          + Int(other < at and differs_at(other, columns, pair.left, pair.right))
+    }
+
+    if pair.left[at] == pair.right[at] { continue }
+
+    edit summary = summaries[at]
+    if column.matches(pair.left[at], pair.right[at]) {
+      summary.tolerated += 1
+    } else {
+      summary.changed += 1
+      offer(edit summary.examples, pair, options)
+      changed_positions.push(at)
+    }
+  }
+
+  changed_positions
 }
 
 fn Tally.finish<K: Owned + Copy>(take self) -> Report<K> {

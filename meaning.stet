@@ -1,0 +1,81 @@
+// What a report's numbers mean, in terms of all the rows of both sources. These definitions are
+// only for claims. They look each key up, and know nothing of order or of merging.
+
+part of tablediff
+
+spec fn rows_with<K: Owned + Ordered>(key: K, rows: [Row<K>]) -> [Row<K>] {
+  rows.filter(row => row.key == key)
+}
+
+// Something that a report counts the rows of.
+type Finding = equal | changed | unmatched | duplicate | changed_in(Size)
+
+// Whether it's true of a key for which the two sources have these rows.
+spec fn is_found<K: Owned>(
+  finding: Finding,
+  columns: [Column],
+  left: [Row<K>],
+  right: [Row<K>],
+) -> Bool {
+  is_pair = left.size == 1 and right.size == 1
+  match finding {
+    :equal => is_pair and not differs(columns, left[0].cells, right[0].cells)
+    :changed => is_pair and differs(columns, left[0].cells, right[0].cells)
+    :unmatched => left.size + right.size == 1
+    :duplicate => left.size > 1 or right.size > 1
+    :changed_in(at) => is_pair and differs_at(at, columns, left[0].cells, right[0].cells)
+  }
+}
+
+spec fn differs(columns: [Column], left: [Cell], right: [Cell]) -> Bool {
+  any at in 0..columns.size { differs_at(at, columns, left, right) }
+}
+
+spec fn differs_at(at: Int, columns: [Column], left: [Cell], right: [Cell]) -> Bool {
+  0 <= at < min(columns.size, min(left.size, right.size))
+    and left[at] != right[at]
+    and not columns[at].matches(left[at], right[at])
+}
+
+// How many of `rows` it's true of.
+spec fn true_count<K: Owned + Ordered>(
+  rows: [Row<K>],
+  finding: Finding,
+  columns: [Column],
+  left: [Row<K>],
+  right: [Row<K>],
+) -> Int {
+  rows.count(row => is_found(finding, columns, rows_with(row.key, left), rows_with(row.key, right)))
+}
+
+spec fn on<K: Owned>(side: Side, left: [Row<K>], right: [Row<K>]) -> [Row<K>] {
+  if side == :left { left } else { right }
+}
+
+// How many of them the report says there are.
+spec fn Report.stated_count(self, side: Side, finding: Finding) -> Int {
+  counts = if side == :left { @left } else { @right }
+  match finding {
+    :equal => counts.equal
+    :changed => counts.changed
+    :unmatched => counts.unmatched
+    :duplicate => counts.duplicate
+    :changed_in(at) => if at < @columns.size { @columns[at].changed } else { 0 }
+  }
+}
+
+spec fn Report.has_true_counts<K: Owned + Ordered>(
+  self,
+  columns: [Column],
+  left: [Row<K>],
+  right: [Row<K>],
+) -> Bool {
+  every side: Side {
+    every finding: Finding {
+      @stated_count(side, finding)
+        == true_count(on(side, left, right), finding, columns, left, right)
+    }
+  }
+}
+
+spec fn Counts.add_up(self) -> Bool { @equal + @changed + @unmatched + @duplicate == @rows }
