@@ -19,7 +19,11 @@ type Rule =
 pub type Tolerance = F64 where it.is_finite() and it >= 0.0
 
 // The cells have to be the same, byte for byte.
-pub fn Column.exact(take name: Text) -> Column { Column { name, rule: :exact } }
+pub fn Column.exact(take name: Text) -> Column {
+  claim result.rule is :exact
+
+  Column { name, rule: :exact }
+}
 
 // The cells may differ in case, by Unicode's full case folding, so "Straße" matches "STRASSE".
 // Accents and spaces still count.
@@ -43,6 +47,10 @@ pub fn Column.custom(take name: Text, take matches: fn(Cell, Cell) -> Bool) -> C
 
 // Whether the column's rule takes two cells for the same value.
 pub fn Column.matches(self, left: Cell, right: Cell) -> Bool {
+  claim if left == right { result }
+  claim if @rule is :exact { result == (left == right) }
+  claim if @rule is not :custom(_) and (left is none) != (right is none) { not result }
+
   if left == right { return true }
 
   match @rule {

@@ -2,6 +2,86 @@
 
 part of tablediff
 
+// What's true of a report between one key and the next.
+spec fn Report.describes<K: Owned + Ordered>(
+  self,
+  columns: [Column],
+  left: [Row<K>],
+  right: [Row<K>],
+) -> Bool {
+  opaque
+
+  @left.rows == left.size
+    and @left.add_up()
+    and @right.rows == right.size
+    and @right.add_up()
+    and @has_true_counts(columns, left, right)
+    and if @is_intact() { is_faithful_copy(columns, left, right) }
+}
+
+// How the counts grow with the rows of one key.
+spec fn Report.has_added<K: Owned>(
+  self,
+  before: Report<K>,
+  columns: [Column],
+  left: [Row<K>],
+  right: [Row<K>],
+) -> Bool {
+  opaque
+
+  @left.rows == before.left.rows + left.size
+    and @right.rows == before.right.rows + right.size
+    and (if before.left.add_up() { @left.add_up() })
+    and (if before.right.add_up() { @right.add_up() })
+    and every side: Side {
+      every finding: Finding {
+        @stated_count(side, finding)
+          == before.stated_count(side, finding)
+            + if is_found(finding, columns, left, right) { on(side, left, right).size } else { 0 }
+      }
+    }
+}
+
+proof fn describes_new_key<K: Owned + Ordered>(
+  before: Report<K>,
+  after: Report<K>,
+  columns: [Column],
+  key: K,
+  left: [Row<K>],
+  right: [Row<K>],
+  new_left: [Row<K>],
+  new_right: [Row<K>],
+) {
+  require before.describes(columns, left, right),
+    after.has_added(before, columns, new_left, new_right)
+  require every row in left { row.key < key }
+  require every row in right { row.key < key }
+  require every row in new_left { row.key == key and row.cells.size == columns.size }
+  require every row in new_right { row.key == key and row.cells.size == columns.size }
+  require new_left.size + new_right.size > 0
+
+  spec all_left = left + new_left
+  spec all_right = right + new_right
+  claim after.describes(columns, all_left, all_right)
+
+  prove every side: Side {
+    every finding: Finding {
+      after.stated_count(side, finding)
+        == true_count(on(side, all_left, all_right), finding, columns, all_left, all_right)
+    }
+  } by {
+    count_with_new_key(side, finding, columns, key, left, right, new_left, new_right)
+  }
+
+  is_equal = is_found(:equal, columns, new_left, new_right)
+  prove after.stated_count(:left, :equal) == before.stated_count(:left, :equal) + Int(is_equal)
+  prove after.stated_count(:right, :equal) == before.stated_count(:right, :equal) + Int(is_equal)
+  prove if after.is_intact() { before.is_intact() and is_equal }
+  if after.is_intact() {
+    copy_with_new_key(columns, key, left, right, new_left, new_right)
+  }
+}
+
 // The rows of a new key add to a count, and change nothing that was found for earlier keys.
 proof fn count_with_new_key<K: Owned + Ordered>(
   side: Side,
@@ -115,4 +195,26 @@ proof fn count_of_one_key<K: Owned + Ordered>(
     } else {
       0
     }
+}
+
+// A faithful copy is still one after an equal pair with a higher key.
+proof fn copy_with_new_key<K: Owned + Ordered>(
+  columns: [Column],
+  key: K,
+  left: [Row<K>],
+  right: [Row<K>],
+  new_left: [Row<K>],
+  new_right: [Row<K>],
+) {
+  require is_faithful_copy(columns, left, right), is_found(:equal, columns, new_left, new_right)
+  require every row in left { row.key < key }
+  require every row in new_left { row.key == key and row.cells.size == columns.size }
+  require every row in new_right { row.key == key and row.cells.size == columns.size }
+  claim is_faithful_copy(columns, left + new_left, right + new_right)
+
+  prove every at in 0..columns.size {
+    not differs_at(at, columns, new_left[0].cells, new_right[0].cells)
+  }
+
+  prove is_faithful_row(columns, new_left[0], new_right[0])
 }

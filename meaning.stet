@@ -34,7 +34,14 @@ spec fn differs(columns: [Column], left: [Cell], right: [Cell]) -> Bool {
 spec fn differs_at(at: Int, columns: [Column], left: [Cell], right: [Cell]) -> Bool {
   0 <= at < min(columns.size, min(left.size, right.size))
     and left[at] != right[at]
-    and not columns[at].matches(left[at], right[at])
+    and not columns[at].accepts(left[at], right[at])
+}
+
+// The same as `matches`, which a proof can't count with, since a custom rule may never return.
+spec fn Column.accepts(self, left: Cell, right: Cell) -> Bool {
+  opaque
+
+  @matches(left, right) returns _ and @matches(left, right)
 }
 
 // How many of `rows` it's true of.
@@ -79,3 +86,28 @@ spec fn Report.has_true_counts<K: Owned + Ordered>(
 }
 
 spec fn Counts.add_up(self) -> Bool { @equal + @changed + @unmatched + @duplicate == @rows }
+
+// The sources line up row for row, with no key repeated, and every cell passes its column's rule.
+// This doesn't use the definitions above, so that it can't share a mistake with them.
+spec fn is_faithful_copy<K: Owned + Ordered>(
+  columns: [Column],
+  left: [Row<K>],
+  right: [Row<K>],
+) -> Bool {
+  left.size == right.size
+    and (every n in 1..left.size { left[n - 1].key < left[n].key })
+    and every n in 0..left.size { is_faithful_row(columns, left[n], right[n]) }
+}
+
+spec fn is_faithful_row<K: Owned + Ordered>(
+  columns: [Column],
+  left: Row<K>,
+  right: Row<K>,
+) -> Bool {
+  left.key == right.key
+    and left.cells.size == columns.size
+    and right.cells.size == columns.size
+    and every at in 0..columns.size {
+      left.cells[at] == right.cells[at] or columns[at].accepts(left.cells[at], right.cells[at])
+    }
+}

@@ -70,6 +70,9 @@ fn walk<K: Ordered + Copy + Owned, E>(
   // Each is counted as what it is, and so is each change in a column.
   claim if succeeds { result.has_true_counts(columns, left.given, right.given) }
 
+  // The harm that must never happen: being told that all is well when it isn't.
+  claim if succeeds and result.is_intact() { is_faithful_copy(columns, left.given, right.given) }
+
   // A refusal names the row that's at fault, and nothing more is read from its source.
   claim if fails OutOfOrder(refusal) {
     left.stopped_at_disorder(refusal) or right.stopped_at_disorder(refusal)
@@ -86,32 +89,20 @@ fn walk<K: Ordered + Copy + Owned, E>(
   right.read_head(next_right)
   while lowest_key(left.head, right.head) is some(key) {
     invariant left.is_sound() and right.is_sound()
-    invariant tally.stands_for(left.taken, right.taken) and identical(tally.columns, columns)
+    invariant tally.report.describes(columns, left.taken, right.taken)
+    invariant identical(tally.columns, columns) and tally.report.columns.size == columns.size
     invariant left.is_beyond(left.taken) and left.is_beyond(right.taken)
     invariant right.is_beyond(left.taken) and right.is_beyond(right.taken)
 
-    spec left_before = left.taken
-    spec right_before = right.taken
+    spec before = (tally.report, left.taken, right.taken)
     left_run = left.take_run(key, max_kept, next_left)
     right_run = right.take_run(key, max_kept, next_right)
-    spec new_left = left_run.rows
-    spec new_right = right_run.rows
+
+    spec added = (left_run.rows, right_run.rows)
     tally.add(key, left_run, right_run)
-    prove every side: Side {
-      every finding: Finding {
-        tally.report.stated_count(side, finding) == true_count(
-          on(side, left.taken, right.taken),
-          finding,
-          columns,
-          left.taken,
-          right.taken,
-        )
-      }
-    } by {
-      count_with_new_key(
-        side, finding, columns, key, left_before, right_before, new_left, new_right,
-      )
-    }
+    proof describes_new_key(
+      before.0, tally.report, columns, key, before.1, before.2, added.0, added.1,
+    )
   }
 
   tally.finish()

@@ -10,16 +10,10 @@ type Tally<K: Owned> {
   combinations: CombinationTally<K>,
 }
 
-spec fn Tally.stands_for<K: Owned + Ordered>(self, left: [Row<K>], right: [Row<K>]) -> Bool {
-  @report.columns.size == @columns.size
-    and @report.left.rows == left.size
-    and @report.left.add_up()
-    and @report.right.rows == right.size
-    and @report.right.add_up()
-    and @report.has_true_counts(@columns, left, right)
-}
+fn Tally.new<K: Owned + Ordered>(columns: [Column], options: Options) -> Tally<K> {
+  claim identical(result.columns, columns) and result.report.columns.size == columns.size
+  claim result.report.describes(columns, [], [])
 
-fn Tally.new(columns: [Column], options: Options) -> Tally<K> {
   report = Report<K> {
     left: Counts {},
     right: Counts {},
@@ -42,21 +36,7 @@ fn Tally.add<K: Owned + Copy>(edit self, key: K, take left_run: Run<K>, take rig
   spec left_rows = (old left_run).rows
   spec right_rows = (old right_run).rows
   claim identical(@columns, old @columns) and @report.columns.size == @columns.size
-  claim @report.left.rows == old @report.left.rows + left_rows.size
-  claim @report.right.rows == old @report.right.rows + right_rows.size
-  claim if (old @report.left).add_up() { @report.left.add_up() }
-  claim if (old @report.right).add_up() { @report.right.add_up() }
-  claim every side: Side {
-    every finding: Finding {
-      @report.stated_count(side, finding)
-        == (old @report).stated_count(side, finding)
-          + if is_found(finding, @columns, left_rows, right_rows) {
-            on(side, left_rows, right_rows).size
-          } else {
-            0
-          }
-    }
-  }
+  claim @report.has_added(old @report, @columns, left_rows, right_rows)
 
   left = take left_run.group
   right = take right_run.group
