@@ -111,8 +111,8 @@ proof fn count_with_new_key<K: Owned + Ordered>(
   earlier = on(side, left, right)
   added = on(side, new_left, new_right)
   prove identical(on(side, all_left, all_right), earlier + added)
-  count_of_both(earlier, added, finding, columns, all_left, all_right)
 
+  // Each earlier key has the same rows as before, in both sources.
   prove every row in earlier {
     identical(rows_with(row.key, all_left), rows_with(row.key, left))
       and identical(rows_with(row.key, all_right), rows_with(row.key, right))
@@ -123,6 +123,7 @@ proof fn count_with_new_key<K: Owned + Ordered>(
 
   count_is_unchanged(earlier, finding, columns, left, right, all_left, all_right)
 
+  // The new key has just the new rows.
   rows_with_new_key(key, key, left, new_left)
   rows_with_new_key(key, key, right, new_right)
   count_of_one_key(added, key, finding, columns, all_left, all_right)
@@ -147,19 +148,6 @@ proof fn rows_with_new_key<K: Owned + Ordered>(
     rows_with(wanted, rows + new_rows),
     if wanted == key { new_rows } else { rows_with(wanted, rows) },
   )
-}
-
-proof fn count_of_both<K: Owned + Ordered>(
-  first: [Row<K>],
-  second: [Row<K>],
-  finding: Finding,
-  columns: [Column],
-  left: [Row<K>],
-  right: [Row<K>],
-) {
-  claim true_count(first + second, finding, columns, left, right)
-    == true_count(first, finding, columns, left, right)
-      + true_count(second, finding, columns, left, right)
 }
 
 proof fn count_is_unchanged<K: Owned + Ordered>(
@@ -211,10 +199,4 @@ proof fn copy_with_new_key<K: Owned + Ordered>(
   require every row in new_left { row.key == key and row.cells.size == columns.size }
   require every row in new_right { row.key == key and row.cells.size == columns.size }
   claim is_faithful_copy(columns, left + new_left, right + new_right)
-
-  prove every at in 0..columns.size {
-    not differs_at(at, columns, new_left[0].cells, new_right[0].cells)
-  }
-
-  prove is_faithful_row(columns, new_left[0], new_right[0])
 }

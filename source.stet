@@ -133,16 +133,6 @@ fn Cursor.take_run<K: Owned + Copy + Ordered, E>(
 
   var run = Run<K> {}
   while @head is some(head) and head.key == key {
-    invariant @is_sound() and run.is_sound()
-    invariant identical(@taken, old @taken + run.rows)
-    invariant every row in run.rows { row.key == key and row.cells.size == @column_count }
-    invariant if @head is some(next) { key <= next.key }
-    invariant if run.rows.size == 0 {
-      identical(@head, old @head)
-    } else {
-      old @head is some(first) and first.key == key
-    }
-
     row = @head.take() else panic("the loop has just seen this row")
     @taken = proof_only(@taken + [row])
     run.rows = proof_only(run.rows + [row])

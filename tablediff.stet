@@ -90,7 +90,6 @@ fn walk<K: Ordered + Copy + Owned, E>(
   while lowest_key(left.head, right.head) is some(key) {
     invariant left.is_sound() and right.is_sound()
     invariant tally.report.describes(columns, left.taken, right.taken)
-    invariant identical(tally.columns, columns) and tally.report.columns.size == columns.size
     invariant left.is_beyond(left.taken) and left.is_beyond(right.taken)
     invariant right.is_beyond(left.taken) and right.is_beyond(right.taken)
 

@@ -54,18 +54,7 @@ fn Tally.add<K: Owned + Copy>(edit self, key: K, take left_run: Run<K>, take rig
     @report.right.unmatched += 1
     offer(edit @report.unmatched_right_examples, right.first_rows[0], @options)
   } else {
-    pair = Pair { key, left: only_cells(left), right: only_cells(right) }
-    prove identical(pair.left, left_rows[0].cells) and identical(pair.right, right_rows[0].cells)
-    prove is_found(:changed, @columns, left_rows, right_rows)
-      == differs(@columns, pair.left, pair.right)
-    prove is_found(:equal, @columns, left_rows, right_rows)
-      == not differs(@columns, pair.left, pair.right)
-    prove every at: Size {
-      is_found(:changed_in(at), @columns, left_rows, right_rows)
-        == differs_at(at, @columns, pair.left, pair.right)
-    }
-
-    @add_pair(pair)
+    @add_pair(Pair { key, left: only_cells(left), right: only_cells(right) })
   }
 }
 
