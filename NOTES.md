@@ -19,3 +19,18 @@
 6. The counts for columns and combinations are exact, the combinations shown are the commonest, and
    each example is a real row that belongs where it's shown.
 7. Each source is read once, and doesn't have to fit in memory.
+
+## Other rules
+- A number is an optional sign, ASCII digits with an optional point, and an optional exponent that
+  fits in 32 bits. Under a tolerance, anything else (spaces, commas, NaN) only matches itself.
+- A tolerance is the decimal that its float prints as, and a difference of exactly that is allowed.
+- Case-blind means Unicode's full case folding, so ß matches SS. Text isn't normalized or trimmed.
+- A custom rule isn't asked about identical cells.
+- Unmatched and duplicate rows count toward no column and no combination.
+- A changed row counts toward one combination: the whole set of its changed columns. Of two that are
+  equally common, the one that was seen first is listed first.
+- Examples are the rows with the lowest keys. But among thousands of combinations, one that was rare
+  at first may show later rows, and fewer. It still has one, unless `max_examples` is 0.
+- Two empty sources are intact. Sources with a duplicate key never are, even if they're identical.
+- With no columns, only the keys are compared. Column names are only labels, and may be repeated.
+- If both sources have a fault, the first one that the walk reaches is named.
