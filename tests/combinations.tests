@@ -1,4 +1,4 @@
-import tablediff { Options, Report }
+import tablediff { Column, Options, Report, Row }
 import ./helpers { exact_columns, rows }
 
 // Each pattern is a row's new cells, which were all "0" before. The keys count from 1.
@@ -44,4 +44,22 @@ test "combinations that aren't listed are still counted" {
 test "equal rows have no combination" {
   report = compare(["0 0 0"])
   expect report.combinations.is_empty() and report.combination_count == 0
+}
+
+// Row n has its only change in column n / 4, so that twelve combinations have four rows each.
+fn with_one_change(key: Int) -> Row<Int> {
+  Row { key, cells: List.filled_by(12, at => some(if at == key / 4 { "new" } else { "old" })) }
+}
+
+test "without options, a report lists 10 combinations with 3 examples each" {
+  columns = List.filled_by(12, at => Column.exact("{at}"))
+  left = List.filled_by(48, key => Row<Int> { key, cells: List.filled_by(12, _ => some("old")) })
+  right = List.filled_by(48, key => with_one_change(key))
+  report = tablediff.compare_lists(columns, left, right)
+  expect report.combination_count == 12
+  expect report.combinations.map(it => it.examples.size) == List.filled(10, 3)
+
+  // `compare` has a default of its own.
+  var lefts = left.reversed(), rights = right.reversed()
+  expect tablediff.compare(columns, () => lefts.pop(), () => rights.pop()) == report
 }

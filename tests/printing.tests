@@ -1,4 +1,4 @@
-import tablediff { Column, Options, Row }
+import tablediff { Column, Counts, Options, Report, Row }
 import ./helpers { exact_columns, rows }
 
 test "a report prints its counts, and then its examples" {
@@ -48,6 +48,63 @@ test "a report prints its counts, and then its examples" {
         left:  "Cork", "1"
         right: "Cork", "1"
     """
+}
+
+test "each count is printed on its own line, under its own source" {
+  report = Report<Int> {
+    ..tablediff.compare_lists<Int>([], [], []),
+    left: Counts { rows: 1010, equal: 1001, changed: 2, unmatched: 3, duplicate: 4 },
+    right: Counts { rows: 2026, equal: 2005, changed: 6, unmatched: 7, duplicate: 8 },
+  }
+
+  expect "{report}" == """
+    The data differs.
+
+    rows        left  right
+    equal      1,001  2,005
+    changed        2      6
+    unmatched      3      7
+    duplicate      4      8
+    total      1,010  2,026
+    """
+}
+
+test "a copy that only gained rows is printed as differing, with how many aren't shown" {
+  report = tablediff.compare_lists(
+    exact_columns(["name"]),
+    rows(["1 Ann"]),
+    rows(["1 Ann", "2 Bob", "3 Cy", "4 Di"]),
+    Options { max_examples: 1 },
+  )
+
+  expect "{report}" == """
+    The data differs.
+
+    rows       left  right
+    equal         1      1
+    changed       0      0
+    unmatched     0      3
+    duplicate     0      0
+    total         1      4
+
+    column  changed  tolerated
+    name          0          0
+
+    Only on the right:
+      key 2: "Bob"
+      and 2 more
+    """
+}
+
+test "the combinations that aren't listed are printed with all of their rows" {
+  report = tablediff.compare_lists(
+    exact_columns(["a", "b"]),
+    rows(["1 0 0", "2 0 0", "3 0 0", "4 0 0", "5 0 0", "6 0 0", "7 0 0"]),
+    rows(["1 1 0", "2 1 0", "3 1 0", "4 1 0", "5 0 1", "6 0 1", "7 1 1"]),
+    Options { max_examples: 0, max_combinations: 1 },
+  )
+
+  expect "{report}".ends_with("together:\n  a: 4 rows\n  2 other combinations: 3 rows")
 }
 
 test "an intact copy has no sections of examples" {
