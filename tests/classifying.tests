@@ -1,4 +1,5 @@
 import tablediff { Counts, OutOfOrder, Report, Row, WrongWidth }
+import time { Date }
 import ./helpers { exact_columns, row, rows }
 
 fn compare(left: [Str], right: [Str]) -> Report<Int> {
@@ -90,6 +91,43 @@ test "text keys are ordered by their bytes, and not as numbers" {
     key: "10",
     ..,
   }
+}
+
+fn dates(texts: [Str]) -> List<Date> {
+  texts.map(text => Date.parse(text) else panic("not a date: {text}"))
+}
+
+test "date keys are paired in the calendar's order, across the end of a month and a year" {
+  report = tablediff.compare_lists(
+    [],
+    keyed(dates(["2026-11-30", "2026-12-01", "2026-12-31", "2027-01-01"])),
+    keyed(dates(["2026-12-01", "2026-12-31", "2026-12-31", "2027-01-01", "9999-01-01"])),
+  )
+
+  expect report.left == Counts { rows: 4, equal: 2, unmatched: 1, duplicate: 1 }
+  expect report.right == Counts { rows: 5, equal: 2, unmatched: 1, duplicate: 2 }
+  expect "{report}".contains("Only on the left:\n  key 2026-11-30:\n")
+}
+
+test "a date that's out of order is named, though its month and day are later" {
+  _ = tablediff.compare_lists([], [], keyed(dates(["2027-01-01", "2026-12-31"]))) catch e {
+    expect "{e}"
+      == "key 2026-12-31 is out of order: it follows 2027-01-01, in row 2 of the right source"
+    return
+  }
+
+  panic("the rows were accepted")
+}
+
+test "keys of several parts are only the same if every part is" {
+  [first, second] = dates(["2027-01-05", "2027-01-06"]) else panic("there are two")
+  report = tablediff.compare_lists(
+    [],
+    keyed<(Text, Date, Int)>([("east", first, 1), ("east", first, 2), ("east", second, 1)]),
+    keyed<(Text, Date, Int)>([("east", first, 2), ("east", second, 2), ("west", first, 1)]),
+  )
+
+  expect report.left == Counts { rows: 3, equal: 1, unmatched: 2 } and report.right == report.left
 }
 
 // Returns the rows with the keys 1 to `size`, and counts how often it's asked.
