@@ -44,6 +44,50 @@ test "a fraction is of the number that's further from zero" {
   expect not column.matches("0", far)
 }
 
+type Thousandths = Int where -3000 <= it <= 3000
+type Percent = Int where 0 <= it <= 250
+
+// The model is in whole numbers. Each number is then scaled by the same power of ten, which mustn't
+// matter.
+test "a fraction agrees with whole numbers, at any scale" (
+  a: Thousandths,
+  b: Thousandths,
+  percent: Percent,
+) {
+  power = each(-2_000_000_000, -3, 0, 2_000_000_000)
+  column = Column.within_fraction("weight", F64(percent) / 100.0)
+  expect column.matches("{a}e{power}", "{b}e{power}")
+    == (100 * (a - b).abs() <= percent * max(a.abs(), b.abs()))
+}
+
+// Generated numbers are seldom near the limit, where a mistake would show.
+test "a fraction allows exactly itself, and not a hair more" (far: Thousandths, percent: Percent) {
+  if far == 0 or percent >= 200 { return }
+
+  column = Column.within_fraction("weight", F64(percent) / 100.0)
+  near = far * (100 - percent) * 1_000_000
+  too_near = near - far.sign()
+  expect column.matches("{far}", "{near}e-8") and column.matches("{near}e-8", "{far}")
+  expect not column.matches("{far}", "{too_near}e-8")
+  expect not column.matches("{too_near}e-8", "{far}")
+}
+
+// A tolerance is read from what its float prints as, and no proof covers that.
+test "a tolerance is the decimal that was written, however small or large" {
+  (tolerance, written, above) = each(
+    (0.1, "0.1", "0.10000000000000000001"),
+    (0.3, "0.3", "0.30000000000000000001"),
+    (1e-9, "1e-9", "1.00000000000000000001e-9"),
+    (5e-324, "5e-324", "5.00000000000000000001e-324"),
+    (1e23, "1e23", "100000000000000000000001"),
+    (0.123456789012345, "0.123456789012345", "0.1234567890123450001"),
+    (-0.0, "0.0", "1e-999"),
+  )
+
+  column = Column.within("price", tolerance)
+  expect column.matches("0", written) and not column.matches("0", above)
+}
+
 test "no tolerance lets a number match a null or a word" {
   column = each(Column.within("price", 1e300), Column.within_fraction("price", 5.0))
   expect not column.matches("0", each("", "NaN", "n/a", " 0")) and not column.matches("0", none)

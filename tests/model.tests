@@ -11,7 +11,7 @@ type SmallKey = Int where 0 <= it <= 15
 type Value = null | lower | upper | one | one_and_a_half | two
 type Limit = Int where 0 <= it <= 4
 
-data Draft { key: SmallKey, values: [Value; 3] }
+data Draft { key: SmallKey, values: [Value; 5] }
 
 table cell_of(value: Value) -> Cell {
   :null           => none
@@ -22,11 +22,22 @@ table cell_of(value: Value) -> Cell {
   :two            => "2"
 }
 
-const names: List<Text> = ["exact", "blind", "near"]
+const names: List<Text> = ["exact", "blind", "near", "fraction", "filled"]
 
 fn columns() -> List<Column> {
-  [Column.exact("exact"), Column.case_blind("blind"), Column.within("near", 0.5)]
+  [
+    Column.exact("exact"),
+    Column.case_blind("blind"),
+    Column.within("near", 0.5),
+    Column.within_fraction("fraction", 0.25),
+    Column.custom("filled", was_null),
+  ]
 }
+
+// This tells left from right, so it shows if the two are ever swapped.
+fn was_null(left: Cell, _right: Cell) -> Bool { left is none }
+
+const all_positions: List<Size> = [0, 1, 2, 3, 4]
 
 // Each rule is spelled out as the unequal cells that it accepts.
 fn is_changed(pair: Pair<Int>, at: Int) -> Bool {
@@ -34,12 +45,14 @@ fn is_changed(pair: Pair<Int>, at: Int) -> Bool {
   pair.left[at] != pair.right[at] and match names[at] {
     "blind" => both != "A a"
     "near" => both != "1 1.5" and both != "1.5 2"
+    "fraction" => both != "1.5 2"
+    "filled" => pair.left[at] is not none
     else => true
   }
 }
 
 fn changed_names(pair: Pair<Int>) -> List<Text> {
-  [0, 1, 2].filter(at => is_changed(pair, at)).map(at => names[at])
+  all_positions.filter(at => is_changed(pair, at)).map(at => names[at])
 }
 
 fn with_key(rows: [Row<Int>], key: Int) -> List<Row<Int>> { rows.filter(row => row.key == key) }
@@ -60,11 +73,11 @@ fn is_repeated(key: Int, left: [Row<Int>], right: [Row<Int>]) -> Bool {
   with_key(left, key).size > 1 or with_key(right, key).size > 1
 }
 
-fn counts_of(rows: [Row<Int>], others: [Row<Int>]) -> Counts {
+fn counts_of(rows: [Row<Int>], others: [Row<Int>], pairs: [Pair<Int>]) -> Counts {
   Counts {
     rows: rows.size,
-    equal: pairs_of(rows, others).count(pair => changed_names(pair).is_empty()),
-    changed: pairs_of(rows, others).count(pair => not changed_names(pair).is_empty()),
+    equal: pairs.count(pair => changed_names(pair).is_empty()),
+    changed: pairs.count(pair => not changed_names(pair).is_empty()),
     unmatched: unmatched_in(rows, others).size,
     duplicate: rows.count(row => is_repeated(row.key, rows, others)),
   }
@@ -85,7 +98,7 @@ fn model(left: [Row<Int>], right: [Row<Int>], options: Options) -> Report<Int> {
     alike = pairs.filter(other => changed_names(other) == changed)
     combinations.push(Combination {
       columns: changed,
-      positions: [Size(0), 1, 2].filter(at => is_changed(pair, at)),
+      positions: all_positions.filter(at => is_changed(pair, at)),
       count: alike.size,
       examples: alike.first_items(few),
     })
@@ -98,9 +111,9 @@ fn model(left: [Row<Int>], right: [Row<Int>], options: Options) -> Report<Int> {
     .filter(key => is_repeated(key, left, right))
 
   Report {
-    left: counts_of(left, right),
-    right: counts_of(right, left),
-    columns: [0, 1, 2].map(at => ColumnSummary {
+    left: counts_of(left, right, pairs),
+    right: counts_of(right, left, pairs),
+    columns: all_positions.map(at => ColumnSummary {
       name: names[at],
       changed: pairs.count(pair => is_changed(pair, at)),
       tolerated: pairs.count(pair => pair.left[at] != pair.right[at] and not is_changed(pair, at)),
@@ -149,6 +162,25 @@ test "it agrees with the model when every row is paired" (
   for at in 0..versions.size {
     left[at].key = at
     right[at].key = at
+  }
+
+  expect_agreement(left, right, Options { max_examples, max_combinations })
+}
+
+// Rows that are unrelated differ nearly everywhere. These are copies with a few cells overwritten,
+// so some stay equal, and small combinations recur.
+test "it agrees with the model on a copy with a few changes" (
+  drafts: [Draft],
+  changes: [(u8, u8, Value)],
+  max_examples: Limit,
+  max_combinations: Limit,
+) {
+  var left = rows_of(drafts)
+  for at in 0..left.size { left[at].key = at }
+
+  var right = copy left
+  for (row, column, value) in changes.first_items(2 * right.size) {
+    right[Int(row) % right.size].cells[Int(column) % names.size] = cell_of(value)
   }
 
   expect_agreement(left, right, Options { max_examples, max_combinations })
