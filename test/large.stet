@@ -1,6 +1,9 @@
-// Compares sources that are made up as they're read, at sizes that the other tests don't reach.
+// Compares sources that are made up as they're read, at sizes that the other tests don't reach. It
+// checks the answers, and the figures that README.md gives for memory.
 
+import io
 import tablediff { Column, Counts, Row }
+import unix { Process }
 
 data WrongAnswer { about: Text }
 
@@ -50,6 +53,31 @@ fn one_key_throughout() {
   check(report.left.duplicate == 2_000_000 and report.right.duplicate == 1, "one repeated key")
 }
 
+// Every row is a finding, so each list of examples would grow if it had no limit. Of every three
+// keys, one is only on the left, one is only on the right, and one has changed.
+fn nothing_equal() {
+  var left_at = 0, right_at = 0
+  report = tablediff.compare(
+    [Column.exact("name"), Column.exact("email"), Column.exact("balance")],
+    () => next_below(edit left_at, 1_000_000).map(at => customer(at / 2 * 3 + at % 2 * 2)),
+    () => next_below(edit right_at, 1_000_000).map(at => moved_customer(at / 2 * 3 + at % 2 + 1)),
+  )
+
+  expected = Counts { rows: 1_000_000, changed: 500_000, unmatched: 500_000 }
+  check(report.left == expected and report.right == expected, "a table with nothing equal")
+}
+
+fn every_key_repeated() {
+  var left_at = 0, right_at = 0
+  report = tablediff.compare(
+    [Column.exact("name"), Column.exact("email"), Column.exact("balance")],
+    () => next_below(edit left_at, 500_000).map(at => customer(at)),
+    () => next_below(edit right_at, 1_000_000).map(at => customer(at / 2)),
+  )
+
+  check(report.left.duplicate == 500_000 and report.right.duplicate == 1_000_000, "repeated keys")
+}
+
 // Column n has changed if bit n of the pattern is set.
 fn wide_row(key: Int, pattern: Int) -> Row<Int> {
   Row { key, cells: List.filled_by(40, bit => some("value {(pattern >> bit) & 1}")) }
@@ -74,9 +102,39 @@ fn long_numbers() {
   check(not column.matches("{nines}.98", "1e200000"), "a long number that isn't")
 }
 
+// The most memory that this process has held, in bytes. `Process.resource_usage` won't do, since on
+// Linux it starts from the peak of whatever ran this script.
+fn peak_memory() -> Int {
+  status = io.read_text("/proc/self/status")
+  line = status.lines().first_where(it => it.starts_with("VmHWM:")) else panic("there's no peak")
+  kilobytes = line.words().list()[1].to_int() else panic("the peak isn't a number")
+  kilobytes * 1024
+}
+
+const megabyte = 1_000_000
+
+// A peak never falls, so the work that may take the least has to come first.
+fn check_memory<E>(about: Str, limit: Int, work: fn() fails E) {
+  if Process.system() != :linux {
+    Console.print("{about}: memory is only measured on Linux")
+    return work()
+  }
+
+  start = peak_memory()
+  work()
+  growth = peak_memory() - start
+  Console.print("{about}: {growth.with_commas()} bytes")
+  check(growth <= limit, "{about} took {growth.with_commas()} bytes")
+}
+
 fn main() {
-  long_table()
-  one_key_throughout()
-  a_combination_for_each_row()
+  check_memory("tables with few combinations", 1 * megabyte, () => {
+    long_table()
+    one_key_throughout()
+    nothing_equal()
+    every_key_repeated()
+  })
+
+  check_memory("half a million combinations", 90 * megabyte, () => a_combination_for_each_row())
   long_numbers()
 }
