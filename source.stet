@@ -98,12 +98,15 @@ spec fn Cursor.stopped_at_disorder<K: Owned + Ordered>(self, refusal: OutOfOrder
     and refusal.key < refusal.previous_key
 }
 
-// The refusal names the last row that was read, which really has the wrong width.
+// The refusal names the last row that was read, which really has the wrong width, and gives both
+// widths.
 spec fn Cursor.stopped_at_width<K: Owned + Ordered>(self, refusal: WrongWidth<K>) -> Bool {
   refusal.side == @side
     and 1 <= refusal.row_number == @given.size
     and refusal.key == @given[@given.size - 1].key
-    and @given[@given.size - 1].cells.size != @column_count
+    and refusal.cell_count == @given[@given.size - 1].cells.size
+    and refusal.column_count == @column_count
+    and refusal.cell_count != refusal.column_count
 }
 
 // Takes the rows at the cursor that have this key, of which there may be none.

@@ -79,7 +79,8 @@ fn walk<K: Ordered + Copy + Owned, E>(
   }
 
   claim if fails WrongWidth(refusal) {
-    left.stopped_at_width(refusal) or right.stopped_at_width(refusal)
+    refusal.column_count == columns.size
+      and (left.stopped_at_width(refusal) or right.stopped_at_width(refusal))
   }
 
   var tally = Tally<K>.new(columns, options)
