@@ -58,7 +58,7 @@ pub fn Column.matches(self, left: Cell, right: Cell) -> Bool {
     :case_blind => left is some(a) and right is some(b) and differ_only_in_case(a, b)
     :within(limit) => as_numbers(left, right) is some((a, b)) and number.are_within(a, b, limit)
     :within_fraction(fraction) =>
-      as_numbers(left, right) is some((a, b)) and are_within_fraction(a, b, fraction)
+      as_numbers(left, right) is some((a, b)) and number.are_within_fraction(a, b, fraction)
     :custom(matches) => matches(left, right)
   }
 }
@@ -66,11 +66,6 @@ pub fn Column.matches(self, left: Cell, right: Cell) -> Bool {
 fn differ_only_in_case(a: Str, b: Str) -> Bool {
   if a.is_ascii() and b.is_ascii() { return a.equals_no_case_ascii(b) }
   unicode.fold_full(a) == unicode.fold_full(b)
-}
-
-fn are_within_fraction(a: Number, b: Number, fraction: Number) -> Bool {
-  number.are_within(a, b, a.magnitude_times(fraction))
-    or number.are_within(a, b, b.magnitude_times(fraction))
 }
 
 fn as_numbers(left: Cell, right: Cell) -> (Number, Number)? {
