@@ -3,7 +3,7 @@
 // Floats won't do. With them, 1.01 is more than 0.01 from 1.00, and 9007199254740993 is the same as
 // 9007199254740992.
 
-part number_lemmas
+part number_lemmas, numeral
 
 import big
 
@@ -21,6 +21,19 @@ spec fn magnitude_of(n: Int) -> Int { max(n, -n) }
 
 // Reads a number such as 12, -0.50, .5 or 1.5E+3, with nothing around it.
 pub fn parse(text: Str) -> Number? {
+  // It accepts every numeral, with exactly its value, and nothing else.
+  claim every numeral: Numeral {
+    if numeral.spells(text.bytes) { result is some(number) and numeral.stands_for(number) }
+  } by {
+    spelling_is_unique(numeral, text.bytes)
+  }
+
+  claim if result is not none {
+    any numeral: Numeral { numeral.spells(text.bytes) }
+  } by {
+    prove pieces_of(text.bytes).spells(text.bytes)
+  }
+
   (mantissa, power_text) = if text.has('E') { text.cut('E') } else { text.cut('e') }
   power = if power_text is some(written) { try i32.of(try written.to_int()) } else { 0 }
 
