@@ -20,23 +20,33 @@ pub type Tolerance = F64 where it.is_finite() and it >= 0.0
 
 // The cells have to be the same, byte for byte.
 pub fn Column.exact(take name: Text) -> Column {
-  claim result.rule is :exact
+  claim result.name == old name and result.rule is :exact
 
   Column { name, rule: :exact }
 }
 
 // The cells may differ in case, by Unicode's full case folding, so "Straße" matches "STRASSE".
 // Accents and spaces still count.
-pub fn Column.case_blind(take name: Text) -> Column { Column { name, rule: :case_blind } }
+pub fn Column.case_blind(take name: Text) -> Column {
+  claim result.name == old name and result.rule is :case_blind
+
+  Column { name, rule: :case_blind }
+}
 
 // The cells are numbers, such as -0.50 or 1.5e3, that may be up to `tolerance` apart. With 0, they
 // may only differ in spelling. A cell that isn't a number only matches an identical one.
 pub fn Column.within(take name: Text, tolerance: Tolerance) -> Column {
+  claim result.name == old name
+  claim result.rule is :within(limit) and number.parse("{tolerance}") == limit
+
   Column { name, rule: :within(as_decimal(tolerance)) }
 }
 
 // Like `within`, but the numbers may differ by a fraction of the one that's further from zero.
 pub fn Column.within_fraction(take name: Text, fraction: Tolerance) -> Column {
+  claim result.name == old name
+  claim result.rule is :within_fraction(limit) and number.parse("{fraction}") == limit
+
   Column { name, rule: :within_fraction(as_decimal(fraction)) }
 }
 
@@ -50,6 +60,27 @@ pub fn Column.matches(self, left: Cell, right: Cell) -> Bool {
   claim if left == right { result }
   claim if @rule is :exact { result == (left == right) }
   claim if @rule is not :custom(_) and (left is none) != (right is none) { not result }
+
+  // Under a tolerance, cells that aren't identical only match if both are numbers, and are near.
+  claim if @rule is :within(limit) and left != right {
+    result
+      == (left is some(x)
+        and number.parse(x) is some(a)
+        and right is some(y)
+        and number.parse(y) is some(b)
+        and number.differ_by_at_most(a, b, limit))
+  }
+
+  claim if @rule is :within_fraction(fraction) and left != right {
+    result
+      == (left is some(x)
+        and number.parse(x) is some(a)
+        and right is some(y)
+        and number.parse(y) is some(b)
+        and number.differ_by_at_most_fraction(a, b, fraction))
+  }
+
+  claim if @rule is :custom(rule) and left != right { result == rule(left, right) }
 
   if left == right { return true }
 

@@ -24,6 +24,23 @@ test "a case-blind column ignores nothing else" {
   expect not column.matches("", none) and not column.matches(none, "")
 }
 
+// A cell with an é in it can't take the shortcut.
+test "the shortcut for ASCII agrees with case folding, on every two characters" {
+  column = Column.case_blind("name")
+  for a in u8(0)..128 {
+    for b in u8(0)..128 {
+      is_same = a == b or (a.is_letter() and (a ^ 32) == b)
+      expect column.matches("{Char(a)}", "{Char(b)}") == is_same
+      expect column.matches("é{Char(a)}", "É{Char(b)}") == is_same
+    }
+  }
+}
+
+test "an ASCII cell can match one that isn't" {
+  column = Column.case_blind("unit")
+  expect column.matches("k", "\u{212a}") and column.matches("\u{212a}", "K")  // The Kelvin sign.
+}
+
 test "a tolerance allows a difference up to itself, either way" {
   column = Column.within("price", 0.01)
   expect column.matches("1.00", each("1.01", "0.99", "1", "1.005"))
