@@ -87,6 +87,56 @@ spec fn Report.has_true_counts<K: Owned + Ordered>(
 
 spec fn Counts.add_up(self) -> Bool { @equal + @changed + @unmatched + @duplicate == @rows }
 
+// The pair that a key's rows make, if each source has just one.
+spec fn as_pair<K: Owned>(left: [Row<K>], right: [Row<K>]) -> [Pair<K>] {
+  if left.size != 1 or right.size != 1 { return [] }
+  [Pair { key: left[0].key, left: left[0].cells, right: right[0].cells }]
+}
+
+// The pairs that `rows` are in.
+spec fn pairs_of<K: Owned + Ordered>(rows: [Row<K>], left: [Row<K>], right: [Row<K>]) -> [Pair<K>] {
+  rows.flat_map(row => as_pair(rows_with(row.key, left), rows_with(row.key, right)))
+}
+
+spec fn all_pairs<K: Owned + Ordered>(left: [Row<K>], right: [Row<K>]) -> [Pair<K>] {
+  pairs_of(left, left, right)
+}
+
+spec fn first_few<T: Exact>(items: [T], options: Options) -> [T] {
+  items[..min(items.size, options.max_examples)]
+}
+
+spec fn changed_at<K: Owned>(at: Int, columns: [Column], pairs: [Pair<K>]) -> [Pair<K>] {
+  pairs.filter(pair => differs_at(at, columns, pair.left, pair.right))
+}
+
+spec fn is_tolerated_at(at: Int, columns: [Column], left: [Cell], right: [Cell]) -> Bool {
+  0 <= at < min(left.size, right.size)
+    and left[at] != right[at]
+    and not differs_at(at, columns, left, right)
+}
+
+spec fn tolerated_at<K: Owned>(at: Int, columns: [Column], pairs: [Pair<K>]) -> Int {
+  pairs.count(pair => is_tolerated_at(at, columns, pair.left, pair.right))
+}
+
+// Each column has its own name, the number of cells that its rule let pass, and the first few pairs
+// in which it changed.
+spec fn summarize_columns<K: Owned>(
+  summaries: [ColumnSummary<K>],
+  columns: [Column],
+  pairs: [Pair<K>],
+  options: Options,
+) -> Bool {
+  opaque
+
+  summaries.size == columns.size and every at in 0..columns.size {
+    summaries[at].name == columns[at].name
+      and summaries[at].tolerated == tolerated_at(at, columns, pairs)
+      and identical(summaries[at].examples, first_few(changed_at(at, columns, pairs), options))
+  }
+}
+
 // The sources line up row for row, with no key repeated, and every cell passes its column's rule.
 // This doesn't use the definitions above, so that it can't share a mistake with them.
 spec fn is_faithful_copy<K: Owned + Ordered>(

@@ -3,7 +3,7 @@
 
 pub module
 
-part column, combinations, counting_lemmas, meaning, printing, report, source, tally
+part column, combinations, counting_lemmas, example_lemmas, meaning, printing, report, source, tally
 
 pub data Options {
   // The most examples in each of a report's lists.
@@ -70,6 +70,11 @@ fn walk<K: Ordered + Copy + Owned, E>(
   // Each is counted as what it is, and so is each change in a column.
   claim if succeeds { result.has_true_counts(columns, left.given, right.given) }
 
+  // Each example is a real row, and is among the first few of its kind.
+  claim if succeeds {
+    summarize_columns(result.columns, columns, all_pairs(left.given, right.given), options)
+  }
+
   // The harm that must never happen: being told that all is well when it isn't.
   claim if succeeds and result.is_intact() { is_faithful_copy(columns, left.given, right.given) }
 
@@ -91,6 +96,12 @@ fn walk<K: Ordered + Copy + Owned, E>(
   while lowest_key(left.head, right.head) is some(key) {
     invariant left.is_sound() and right.is_sound()
     invariant tally.report.describes(columns, left.taken, right.taken)
+    invariant summarize_columns(
+      tally.report.columns,
+      columns,
+      all_pairs(left.taken, right.taken),
+      options,
+    )
     invariant left.is_beyond(left.taken) and left.is_beyond(right.taken)
     invariant right.is_beyond(left.taken) and right.is_beyond(right.taken)
 
@@ -102,6 +113,15 @@ fn walk<K: Ordered + Copy + Owned, E>(
     tally.add(key, left_run, right_run)
     proof describes_new_key(
       before.0, tally.report, columns, key, before.1, before.2, added.0, added.1,
+    )
+    proof pairs_with_new_key(key, before.1, before.2, added.0, added.1)
+    proof summarize_new_pairs(
+      tally.report.columns,
+      before.0.columns,
+      columns,
+      all_pairs(before.1, before.2),
+      as_pair(added.0, added.1),
+      options,
     )
   }
 

@@ -12,7 +12,9 @@ type Tally<K: Owned> {
 
 fn Tally.new<K: Owned + Ordered>(columns: [Column], options: Options) -> Tally<K> {
   claim identical(result.columns, columns) and result.report.columns.size == columns.size
+  claim result.options == options
   claim result.report.describes(columns, [], [])
+  claim summarize_columns(result.report.columns, columns, [], options)
 
   report = Report<K> {
     left: Counts {},
@@ -29,14 +31,28 @@ fn Tally.new<K: Owned + Ordered>(columns: [Column], options: Options) -> Tally<K
 }
 
 // Counts all the rows that the two sources have for one key.
-fn Tally.add<K: Owned + Copy>(edit self, key: K, take left_run: Run<K>, take right_run: Run<K>) {
+fn Tally.add<K: Owned + Copy + Ordered>(
+  edit self,
+  key: K,
+  take left_run: Run<K>,
+  take right_run: Run<K>,
+) {
   proved require left_run.is_sound() and right_run.is_sound()
   proved require left_run.rows.size + right_run.rows.size > 0
+  proved require all_have(key, left_run.rows) and all_have(key, right_run.rows)
   proved require @report.columns.size == @columns.size
   spec left_rows = (old left_run).rows
   spec right_rows = (old right_run).rows
   claim identical(@columns, old @columns) and @report.columns.size == @columns.size
+  claim @options == old @options
   claim @report.has_added(old @report, @columns, left_rows, right_rows)
+  claim have_added(
+    @report.columns,
+    old @report.columns,
+    @columns,
+    as_pair(left_rows, right_rows),
+    @options,
+  )
 
   left = take left_run.group
   right = take right_run.group
@@ -69,6 +85,9 @@ fn Tally.add_pair<K: Owned + Copy>(edit self, pair: Pair<K>) {
       == (old @report.columns)[at].changed + Int(differs_at(at, @columns, pair.left, pair.right))
   }
 
+  claim @options == old @options
+  claim have_added(@report.columns, old @report.columns, @columns, [pair], @options)
+
   changed_positions = compare_cells(@columns, pair, edit @report.columns, @options)
   if changed_positions.is_empty() {
     @report.left.equal += 1
@@ -98,18 +117,19 @@ fn compare_cells<K: Owned + Copy>(
   proved require summaries.size == columns.size
   claim result.is_empty() == not differs(columns, pair.left, pair.right)
   claim every at in 0..columns.size {
-    summaries[at].changed
-      == (old summaries)[at].changed + Int(differs_at(at, columns, pair.left, pair.right))
+    summaries[at].has_added((old summaries)[at], at, columns, pair, options)
   }
 
   var changed_positions = List<Size>()
   for at, column in columns {
     invariant changed_positions.is_empty()
       == every done in 0..at { not differs_at(done, columns, pair.left, pair.right) }
-    invariant every other in 0..columns.size {
-      summaries[other].changed
-        == (old summaries)[other].changed
-          + Int(other < at and differs_at(other, columns, pair.left, pair.right))
+    invariant every done in 0..at {
+      summaries[done].has_added((old summaries)[done], done, columns, pair, options)
+    }
+
+    invariant every later in at..columns.size {
+      identical(summaries[later], (old summaries)[later])
     }
 
     if pair.left[at] == pair.right[at] { continue }
@@ -142,5 +162,7 @@ fn only_cells<K: Owned>(take group: Group<K>) -> List<Cell> {
 }
 
 fn offer<T: Owned + Copy>(edit examples: List<T>, example: T, options: Options) {
+  claim was_offered(examples, old examples, [example], options)
+
   if examples.size < options.max_examples { examples.push(example) }
 }
