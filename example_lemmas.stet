@@ -149,3 +149,179 @@ proof fn pairs_of_one_key<K: Owned + Ordered>(
   spec pair = as_pair(rows_with(key, left), rows_with(key, right))
   claim if pair.size == 0 or rows.size == 1 { identical(pairs_of(rows, left, right), pair) }
 }
+
+// How the examples of unmatched rows grow with the rows of one key.
+spec fn Report.has_added_unmatched<K: Owned>(
+  self,
+  before: Report<K>,
+  left: [Row<K>],
+  right: [Row<K>],
+  options: Options,
+) -> Bool {
+  opaque
+
+  is_unmatched = left.size + right.size == 1
+  was_offered(
+    @unmatched_left_examples,
+    before.unmatched_left_examples,
+    if is_unmatched { left } else { [] },
+    options,
+  )
+    and was_offered(
+      @unmatched_right_examples,
+      before.unmatched_right_examples,
+      if is_unmatched { right } else { [] },
+      options,
+    )
+}
+
+proof fn shows_new_unmatched<K: Owned + Ordered>(
+  after: Report<K>,
+  before: Report<K>,
+  key: K,
+  left: [Row<K>],
+  right: [Row<K>],
+  new_left: [Row<K>],
+  new_right: [Row<K>],
+  options: Options,
+) {
+  require none_has(key, left),
+    none_has(key, right),
+    all_have(key, new_left),
+    all_have(key, new_right)
+  require before.shows_unmatched(left, right, options),
+    after.has_added_unmatched(before, new_left, new_right, options)
+  claim after.shows_unmatched(left + new_left, right + new_right, options)
+
+  is_unmatched = new_left.size + new_right.size == 1
+  unmatched_with_new_key(left, new_left, key, left, right, new_left, new_right)
+  unmatched_with_new_key(right, new_right, key, left, right, new_left, new_right)
+  offers_keep_first_few(
+    after.unmatched_left_examples,
+    unmatched_in(left, left, right),
+    if is_unmatched { new_left } else { [] },
+    options,
+  )
+  offers_keep_first_few(
+    after.unmatched_right_examples,
+    unmatched_in(right, left, right),
+    if is_unmatched { new_right } else { [] },
+    options,
+  )
+}
+
+proof fn unmatched_with_new_key<K: Owned + Ordered>(
+  earlier: [Row<K>],
+  added: [Row<K>],
+  key: K,
+  left: [Row<K>],
+  right: [Row<K>],
+  new_left: [Row<K>],
+  new_right: [Row<K>],
+) {
+  require none_has(key, left),
+    none_has(key, right),
+    all_have(key, new_left),
+    all_have(key, new_right)
+  require none_has(key, earlier), all_have(key, added)
+
+  spec all_left = left + new_left
+  spec all_right = right + new_right
+  claim identical(
+    unmatched_in(earlier + added, all_left, all_right),
+    unmatched_in(earlier, left, right)
+      + if new_left.size + new_right.size == 1 { added } else { [] },
+  )
+
+  prove every row in earlier {
+    identical(rows_with(row.key, all_left), rows_with(row.key, left))
+      and identical(rows_with(row.key, all_right), rows_with(row.key, right))
+  } by {
+    rows_with_new_key(row.key, key, left, new_left)
+    rows_with_new_key(row.key, key, right, new_right)
+  }
+
+  prove identical(unmatched_in(earlier, all_left, all_right), unmatched_in(earlier, left, right))
+
+  rows_with_new_key(key, key, left, new_left)
+  rows_with_new_key(key, key, right, new_right)
+  prove identical(
+    unmatched_in(added, all_left, all_right),
+    if new_left.size + new_right.size == 1 { added } else { [] },
+  )
+}
+
+// How the examples of duplicates grow with the rows of one key.
+spec fn have_added_duplicate<K: Owned + Ordered>(
+  after: [Duplicate<K>],
+  before: [Duplicate<K>],
+  key: K,
+  left: [Row<K>],
+  right: [Row<K>],
+  options: Options,
+) -> Bool {
+  opaque
+
+  if (left.size <= 1 and right.size <= 1) or before.size >= options.max_examples {
+    return identical(after, before)
+  }
+
+  after.size == before.size + 1
+    and identical(after[..before.size], before)
+    and after[before.size].key == key
+    and after[before.size].left.stands_for(left, options)
+    and after[before.size].right.stands_for(right, options)
+}
+
+proof fn show_new_duplicate<K: Owned + Ordered>(
+  after: [Duplicate<K>],
+  before: [Duplicate<K>],
+  key: K,
+  left: [Row<K>],
+  right: [Row<K>],
+  new_left: [Row<K>],
+  new_right: [Row<K>],
+  options: Options,
+) {
+  require all_below(key, left),
+    all_below(key, right),
+    all_have(key, new_left),
+    all_have(key, new_right)
+  require show_duplicates(before, left, right, options),
+    have_added_duplicate(after, before, key, new_left, new_right, options)
+
+  spec all_left = left + new_left
+  spec all_right = right + new_right
+  claim show_duplicates(after, all_left, all_right, options)
+
+  prove every duplicate in before {
+    duplicate.key < key and duplicate.is_true_of(all_left, all_right, options)
+  } by {
+    prove duplicate.is_true_of(left, right, options)
+    present_key_is_below(duplicate.key, key, left)
+    present_key_is_below(duplicate.key, key, right)
+    rows_with_new_key(duplicate.key, key, left, new_left)
+    rows_with_new_key(duplicate.key, key, right, new_right)
+  }
+
+  rows_with_new_key(key, key, left, new_left)
+  rows_with_new_key(key, key, right, new_right)
+  prove every duplicate in after { duplicate.is_true_of(all_left, all_right, options) }
+  prove every other: K {
+    if is_repeated(other, all_left, all_right) { is_shown_or_later(other, after, options) }
+  } by {
+    rows_with_new_key(other, key, left, new_left)
+    rows_with_new_key(other, key, right, new_right)
+    prove other == key or is_repeated(other, left, right)
+    prove other == key or is_shown_or_later(other, before, options)
+  }
+}
+
+spec fn all_below<K: Owned + Ordered>(key: K, rows: [Row<K>]) -> Bool {
+  every row in rows { row.key < key }
+}
+
+proof fn present_key_is_below<K: Owned + Ordered>(present: K, key: K, rows: [Row<K>]) {
+  require all_below(key, rows)
+  claim if rows_with(present, rows).size > 0 { present < key }
+}

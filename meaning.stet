@@ -137,6 +137,72 @@ spec fn summarize_columns<K: Owned>(
   }
 }
 
+// Those of `rows` whose key no other row has.
+spec fn unmatched_in<K: Owned + Ordered>(
+  rows: [Row<K>],
+  left: [Row<K>],
+  right: [Row<K>],
+) -> [Row<K>] {
+  rows.filter(row => rows_with(row.key, left).size + rows_with(row.key, right).size == 1)
+}
+
+spec fn Report.shows_unmatched<K: Owned + Ordered>(
+  self,
+  left: [Row<K>],
+  right: [Row<K>],
+  options: Options,
+) -> Bool {
+  opaque
+
+  identical(@unmatched_left_examples, first_few(unmatched_in(left, left, right), options))
+    and identical(@unmatched_right_examples, first_few(unmatched_in(right, left, right), options))
+}
+
+spec fn is_repeated<K: Owned + Ordered>(key: K, left: [Row<K>], right: [Row<K>]) -> Bool {
+  rows_with(key, left).size > 1 or rows_with(key, right).size > 1
+}
+
+spec fn Group.stands_for<K: Owned>(self, rows: [Row<K>], options: Options) -> Bool {
+  @count == rows.size and identical(@first_rows, first_few(rows, options))
+}
+
+spec fn Duplicate.is_true_of<K: Owned + Ordered>(
+  self,
+  left: [Row<K>],
+  right: [Row<K>],
+  options: Options,
+) -> Bool {
+  is_repeated(@key, left, right)
+    and @left.stands_for(rows_with(@key, left), options)
+    and @right.stands_for(rows_with(@key, right), options)
+}
+
+// They're the lowest few keys that are repeated, each with its rows.
+spec fn show_duplicates<K: Owned + Ordered>(
+  shown: [Duplicate<K>],
+  left: [Row<K>],
+  right: [Row<K>],
+  options: Options,
+) -> Bool {
+  opaque
+
+  shown.size <= options.max_examples
+    and (every duplicate in shown { duplicate.is_true_of(left, right, options) })
+    and (every at in 1..shown.size { shown[at - 1].key < shown[at].key })
+    and every key: K {
+      if is_repeated(key, left, right) { is_shown_or_later(key, shown, options) }
+    }
+}
+
+spec fn is_shown_or_later<K: Owned + Ordered>(
+  key: K,
+  shown: [Duplicate<K>],
+  options: Options,
+) -> Bool {
+  (any duplicate in shown { duplicate.key == key })
+    or (shown.size == options.max_examples and every duplicate in shown { duplicate.key < key })
+}
+
 // The sources line up row for row, with no key repeated, and every cell passes its column's rule.
 // This doesn't use the definitions above, so that it can't share a mistake with them.
 spec fn is_faithful_copy<K: Owned + Ordered>(

@@ -44,12 +44,8 @@ pub data Group<K> { count: Size = 0, first_rows: List<Row<K>> = [] }
 // A group, and for proofs, all the rows that it stands for.
 type Run<K: Owned> { group: Group<K> = Group {}, rows: ProofOnly<List<Row<K>>> = proof_only([]) }
 
-spec fn Run.is_sound(self) -> Bool {
-  @group.count == @rows.size
-    and @group.first_rows.size <= @rows.size
-    and if @rows.size > 0 {
-      @group.first_rows.size > 0 and identical(@group.first_rows[0], @rows[0])
-    }
+spec fn Run.is_sound(self, max_kept: Size) -> Bool {
+  @group.count == @rows.size and identical(@group.first_rows, @rows[..min(@rows.size, max_kept)])
 }
 
 // A position in a source. It reads one row ahead, to find where a run of equal keys ends.
@@ -119,7 +115,7 @@ fn Cursor.take_run<K: Owned + Copy + Ordered, E>(
   proved require @is_sound() and max_kept >= 1
   proved require if @head is some(head) { key <= head.key }
   claim @side == old @side and @column_count == old @column_count
-  claim if succeeds { @is_sound() and result.is_sound() }
+  claim if succeeds { @is_sound() and result.is_sound(max_kept) }
   claim if succeeds { identical(@taken, old @taken + result.rows) }
   claim if succeeds {
     every row in result.rows { row.key == key and row.cells.size == @column_count }

@@ -75,6 +75,11 @@ fn walk<K: Ordered + Copy + Owned, E>(
     summarize_columns(result.columns, columns, all_pairs(left.given, right.given), options)
   }
 
+  claim if succeeds { result.shows_unmatched(left.given, right.given, options) }
+  claim if succeeds {
+    show_duplicates(result.duplicate_examples, left.given, right.given, options)
+  }
+
   // The harm that must never happen: being told that all is well when it isn't.
   claim if succeeds and result.is_intact() { is_faithful_copy(columns, left.given, right.given) }
 
@@ -102,6 +107,8 @@ fn walk<K: Ordered + Copy + Owned, E>(
       all_pairs(left.taken, right.taken),
       options,
     )
+    invariant tally.report.shows_unmatched(left.taken, right.taken, options)
+    invariant show_duplicates(tally.report.duplicate_examples, left.taken, right.taken, options)
     invariant left.is_beyond(left.taken) and left.is_beyond(right.taken)
     invariant right.is_beyond(left.taken) and right.is_beyond(right.taken)
 
@@ -113,6 +120,13 @@ fn walk<K: Ordered + Copy + Owned, E>(
     tally.add(key, left_run, right_run)
     proof describes_new_key(
       before.0, tally.report, columns, key, before.1, before.2, added.0, added.1,
+    )
+    proof shows_new_unmatched(
+      tally.report, before.0, key, before.1, before.2, added.0, added.1, options,
+    )
+    proof show_new_duplicate(
+      tally.report.duplicate_examples, before.0.duplicate_examples, key, before.1, before.2,
+      added.0, added.1, options,
     )
     proof pairs_with_new_key(key, before.1, before.2, added.0, added.1)
     proof summarize_new_pairs(

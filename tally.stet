@@ -15,6 +15,8 @@ fn Tally.new<K: Owned + Ordered>(columns: [Column], options: Options) -> Tally<K
   claim result.options == options
   claim result.report.describes(columns, [], [])
   claim summarize_columns(result.report.columns, columns, [], options)
+  claim result.report.shows_unmatched([], [], options)
+  claim show_duplicates(result.report.duplicate_examples, [], [], options)
 
   report = Report<K> {
     left: Counts {},
@@ -37,7 +39,8 @@ fn Tally.add<K: Owned + Copy + Ordered>(
   take left_run: Run<K>,
   take right_run: Run<K>,
 ) {
-  proved require left_run.is_sound() and right_run.is_sound()
+  spec max_kept = max((old @options).max_examples, 1)
+  proved require left_run.is_sound(max_kept) and right_run.is_sound(max_kept)
   proved require left_run.rows.size + right_run.rows.size > 0
   proved require all_have(key, left_run.rows) and all_have(key, right_run.rows)
   proved require @report.columns.size == @columns.size
@@ -51,6 +54,15 @@ fn Tally.add<K: Owned + Copy + Ordered>(
     old @report.columns,
     @columns,
     as_pair(left_rows, right_rows),
+    @options,
+  )
+  claim @report.has_added_unmatched(old @report, left_rows, right_rows, @options)
+  claim have_added_duplicate(
+    @report.duplicate_examples,
+    old @report.duplicate_examples,
+    key,
+    left_rows,
+    right_rows,
     @options,
   )
 
