@@ -203,6 +203,86 @@ spec fn is_shown_or_later<K: Owned + Ordered>(
     or (shown.size == options.max_examples and every duplicate in shown { duplicate.key < key })
 }
 
+// A pair, and the positions of the columns in which it differs.
+spec data Change<K> { positions: List<Size>, pair: Pair<K> }
+
+spec fn occurrences<K: Owned>(positions: [Size], changes: [Change<K>]) -> Int {
+  changes.count(change => change.positions == positions)
+}
+
+// Each combination is counted where it first occurs.
+spec fn number_of_combinations<K: Owned>(changes: [Change<K>]) -> Int {
+  latest = changes.last() else return 0
+  earlier = changes[..changes.size - 1]
+  number_of_combinations(earlier) + Int(occurrences(latest.positions, earlier) == 0)
+}
+
+// They're pairs that differ in just those positions, and there's at least one if any is allowed.
+spec fn are_examples_of<K: Owned>(
+  positions: [Size],
+  examples: [Pair<K>],
+  changes: [Change<K>],
+  options: Options,
+) -> Bool {
+  min(1, options.max_examples) <= examples.size <= options.max_examples
+    and every pair in examples { is_example_of(positions, pair, changes) }
+}
+
+spec fn is_example_of<K: Owned>(positions: [Size], pair: Pair<K>, changes: [Change<K>]) -> Bool {
+  any change in changes {
+    change.positions == positions and identical(change.pair, pair)
+  }
+}
+
+spec fn Combination.has_names_from(self, columns: [Column]) -> Bool {
+  @columns.size == @positions.size
+    and every n, at in @positions { at < columns.size and @columns[n] == columns[at].name }
+}
+
+spec fn Combination.is_true_of<K: Owned>(
+  self,
+  columns: [Column],
+  changes: [Change<K>],
+  options: Options,
+) -> Bool {
+  @has_names_from(columns)
+    and @count == occurrences(@positions, changes) > 0
+    and are_examples_of(@positions, @examples, changes, options)
+}
+
+// Each is true and is listed once, the commonest first, and none that's left out is commoner.
+spec fn are_commonest<K: Owned>(
+  listed: [Combination<K>],
+  columns: [Column],
+  changes: [Change<K>],
+  options: Options,
+) -> Bool {
+  opaque
+
+  listed.size <= options.max_combinations
+    and (every combination in listed { combination.is_true_of(columns, changes, options) })
+    and (every later in 0..listed.size {
+      every earlier in 0..later {
+        listed[earlier].positions != listed[later].positions
+          and listed[earlier].count >= listed[later].count
+      }
+    })
+    and every change in changes {
+      is_listed_or_no_commoner(change.positions, listed, changes, options)
+    }
+}
+
+spec fn is_listed_or_no_commoner<K: Owned>(
+  positions: [Size],
+  listed: [Combination<K>],
+  changes: [Change<K>],
+  options: Options,
+) -> Bool {
+  (any combination in listed { combination.positions == positions })
+    or (listed.size == options.max_combinations
+      and every combination in listed { combination.count >= occurrences(positions, changes) })
+}
+
 // The sources line up row for row, with no key repeated, and every cell passes its column's rule.
 // This doesn't use the definitions above, so that it can't share a mistake with them.
 spec fn is_faithful_copy<K: Owned + Ordered>(

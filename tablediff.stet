@@ -3,7 +3,16 @@
 
 pub module
 
-part column, combinations, counting_lemmas, example_lemmas, meaning, printing, report, source, tally
+part column
+part combination_lemmas
+part combinations
+part counting_lemmas
+part example_lemmas
+part meaning
+part printing
+part report
+part source
+part tally
 
 pub data Options {
   // The most examples in each of a report's lists.
@@ -109,6 +118,7 @@ fn walk<K: Ordered + Copy + Owned, E>(
     )
     invariant tally.report.shows_unmatched(left.taken, right.taken, options)
     invariant show_duplicates(tally.report.duplicate_examples, left.taken, right.taken, options)
+    invariant tally.combinations.is_sound()
     invariant left.is_beyond(left.taken) and left.is_beyond(right.taken)
     invariant right.is_beyond(left.taken) and right.is_beyond(right.taken)
 

@@ -12,7 +12,8 @@ type Tally<K: Owned> {
 
 fn Tally.new<K: Owned + Ordered>(columns: [Column], options: Options) -> Tally<K> {
   claim identical(result.columns, columns) and result.report.columns.size == columns.size
-  claim result.options == options
+  claim result.options == options and result.combinations.options == options
+  claim result.combinations.is_sound() and result.combinations.changes.size == 0
   claim result.report.describes(columns, [], [])
   claim summarize_columns(result.report.columns, columns, [], options)
   claim result.report.shows_unmatched([], [], options)
@@ -43,11 +44,12 @@ fn Tally.add<K: Owned + Copy + Ordered>(
   proved require left_run.is_sound(max_kept) and right_run.is_sound(max_kept)
   proved require left_run.rows.size + right_run.rows.size > 0
   proved require all_have(key, left_run.rows) and all_have(key, right_run.rows)
-  proved require @report.columns.size == @columns.size
+  proved require @report.columns.size == @columns.size and @combinations.is_sound()
   spec left_rows = (old left_run).rows
   spec right_rows = (old right_run).rows
   claim identical(@columns, old @columns) and @report.columns.size == @columns.size
-  claim @options == old @options
+  claim @options == old @options and @combinations.options == old @combinations.options
+  claim @combinations.is_sound()
   claim @report.has_added(old @report, @columns, left_rows, right_rows)
   claim have_added(
     @report.columns,
@@ -87,7 +89,7 @@ fn Tally.add<K: Owned + Copy + Ordered>(
 }
 
 fn Tally.add_pair<K: Owned + Copy>(edit self, pair: Pair<K>) {
-  proved require @report.columns.size == @columns.size
+  proved require @report.columns.size == @columns.size and @combinations.is_sound()
   spec is_changed = differs(old @columns, pair.left, pair.right)
   claim identical(@columns, old @columns) and @report.columns.size == @columns.size
   claim @report.left.has_one_more_pair(old @report.left, is_changed)
@@ -97,7 +99,8 @@ fn Tally.add_pair<K: Owned + Copy>(edit self, pair: Pair<K>) {
       == (old @report.columns)[at].changed + Int(differs_at(at, @columns, pair.left, pair.right))
   }
 
-  claim @options == old @options
+  claim @options == old @options and @combinations.options == old @combinations.options
+  claim @combinations.is_sound()
   claim have_added(@report.columns, old @report.columns, @columns, [pair], @options)
 
   changed_positions = compare_cells(@columns, pair, edit @report.columns, @options)
@@ -160,6 +163,8 @@ fn compare_cells<K: Owned + Copy>(
 }
 
 fn Tally.finish<K: Owned + Copy>(take self) -> Report<K> {
+  proved require @combinations.is_sound()
+
   var report = take @report
   report.combination_count = @combinations.counts.size
   report.combinations = @combinations.commonest(@columns)
