@@ -206,6 +206,26 @@ spec fn is_shown_or_later<K: Owned + Ordered>(
 // A pair, and the positions of the columns in which it differs.
 spec data Change<K> { positions: List<Size>, pair: Pair<K> }
 
+// The positions below `end` in which a pair differs, in ascending order.
+spec fn positions_changed<K: Owned>(end: Int, columns: [Column], pair: Pair<K>) -> [Size] {
+  claim (result.size == 0)
+    == every at in 0..end { not differs_at(at, columns, pair.left, pair.right) }
+
+  if end <= 0 { return [] }
+  last = end - 1
+  positions_changed(last, columns, pair)
+    + if differs_at(last, columns, pair.left, pair.right) { [Size(last)] } else { [] }
+}
+
+spec fn changes_in<K: Owned>(columns: [Column], pairs: [Pair<K>]) -> [Change<K>] {
+  pairs.flat_map(pair => as_change(columns, pair))
+}
+
+spec fn as_change<K: Owned>(columns: [Column], pair: Pair<K>) -> [Change<K>] {
+  positions = positions_changed(columns.size, columns, pair)
+  if positions.size == 0 { [] } else { [Change { positions, pair }] }
+}
+
 spec fn occurrences<K: Owned>(positions: [Size], changes: [Change<K>]) -> Int {
   changes.count(change => change.positions == positions)
 }

@@ -89,6 +89,21 @@ fn walk<K: Ordered + Copy + Owned, E>(
     show_duplicates(result.duplicate_examples, left.given, right.given, options)
   }
 
+  // The combinations that are listed are the commonest, with exact counts and real examples.
+  claim if succeeds {
+    are_commonest(
+      result.combinations,
+      columns,
+      changes_in(columns, all_pairs(left.given, right.given)),
+      options,
+    )
+  }
+
+  claim if succeeds {
+    result.combination_count
+      == number_of_combinations(changes_in(columns, all_pairs(left.given, right.given)))
+  }
+
   // The harm that must never happen: being told that all is well when it isn't.
   claim if succeeds and result.is_intact() { is_faithful_copy(columns, left.given, right.given) }
 
@@ -118,7 +133,11 @@ fn walk<K: Ordered + Copy + Owned, E>(
     )
     invariant tally.report.shows_unmatched(left.taken, right.taken, options)
     invariant show_duplicates(tally.report.duplicate_examples, left.taken, right.taken, options)
-    invariant tally.combinations.is_sound()
+    invariant tally.combinations.is_sound() and tally.combinations.options == options
+    invariant identical(
+      tally.combinations.changes,
+      changes_in(columns, all_pairs(left.taken, right.taken)),
+    )
     invariant left.is_beyond(left.taken) and left.is_beyond(right.taken)
     invariant right.is_beyond(left.taken) and right.is_beyond(right.taken)
 

@@ -50,6 +50,10 @@ fn Tally.add<K: Owned + Copy + Ordered>(
   claim identical(@columns, old @columns) and @report.columns.size == @columns.size
   claim @options == old @options and @combinations.options == old @combinations.options
   claim @combinations.is_sound()
+  claim identical(
+    @combinations.changes,
+    old @combinations.changes + changes_in(@columns, as_pair(left_rows, right_rows)),
+  )
   claim @report.has_added(old @report, @columns, left_rows, right_rows)
   claim have_added(
     @report.columns,
@@ -101,6 +105,7 @@ fn Tally.add_pair<K: Owned + Copy>(edit self, pair: Pair<K>) {
 
   claim @options == old @options and @combinations.options == old @combinations.options
   claim @combinations.is_sound()
+  claim identical(@combinations.changes, old @combinations.changes + changes_in(@columns, [pair]))
   claim have_added(@report.columns, old @report.columns, @columns, [pair], @options)
 
   changed_positions = compare_cells(@columns, pair, edit @report.columns, @options)
@@ -130,6 +135,7 @@ fn compare_cells<K: Owned + Copy>(
   options: Options,
 ) -> List<Size> {
   proved require summaries.size == columns.size
+  claim result == positions_changed(columns.size, columns, pair)
   claim result.is_empty() == not differs(columns, pair.left, pair.right)
   claim every at in 0..columns.size {
     summaries[at].has_added((old summaries)[at], at, columns, pair, options)
@@ -137,8 +143,7 @@ fn compare_cells<K: Owned + Copy>(
 
   var changed_positions = List<Size>()
   for at, column in columns {
-    invariant changed_positions.is_empty()
-      == every done in 0..at { not differs_at(done, columns, pair.left, pair.right) }
+    invariant changed_positions == positions_changed(at, columns, pair)
     invariant every done in 0..at {
       summaries[done].has_added((old summaries)[done], done, columns, pair, options)
     }
