@@ -2,6 +2,87 @@
 
 part of tablediff
 
+// What's true of a tally between one key and the next.
+spec fn Tally.describes<K: Owned + Ordered>(
+  self,
+  columns: [Column],
+  left: [Row<K>],
+  right: [Row<K>],
+  options: Options,
+) -> Bool {
+  pairs = all_pairs(left, right)
+  identical(@columns, columns)
+    and @report.columns.size == columns.size
+    and @options == options
+    and @report.describes(columns, left, right)
+    and summarize_columns(@report.columns, columns, pairs, options)
+    and @report.shows_unmatched(left, right, options)
+    and show_duplicates(@report.duplicate_examples, left, right, options)
+    and @combinations.options == options
+    and @combinations.is_sound()
+    and identical(@combinations.changes, changes_in(columns, pairs))
+}
+
+// How a tally grows with the rows of one key.
+spec fn Tally.has_added<K: Owned + Ordered>(
+  self,
+  before: Tally<K>,
+  key: K,
+  left: [Row<K>],
+  right: [Row<K>],
+) -> Bool {
+  pairs = as_pair(left, right)
+  identical(@columns, before.columns)
+    and @report.columns.size == @columns.size
+    and @options == before.options
+    and @report.has_added(before.report, @columns, left, right)
+    and have_added(@report.columns, before.report.columns, @columns, pairs, @options)
+    and @report.has_added_unmatched(before.report, left, right, @options)
+    and have_added_duplicate(
+      @report.duplicate_examples, before.report.duplicate_examples, key, left, right, @options,
+    )
+    and @combinations.options == before.combinations.options
+    and @combinations.is_sound()
+    and identical(@combinations.changes, before.combinations.changes + changes_in(@columns, pairs))
+}
+
+proof fn tallies_new_key<K: Owned + Ordered>(
+  before: Tally<K>,
+  after: Tally<K>,
+  key: K,
+  left: [Row<K>],
+  right: [Row<K>],
+  new_left: [Row<K>],
+  new_right: [Row<K>],
+) {
+  spec columns = before.columns
+  spec options = before.options
+
+  require before.describes(columns, left, right, options),
+    after.has_added(before, key, new_left, new_right)
+  require all_below(key, left), all_below(key, right), new_left.size + new_right.size > 0
+  require every row in new_left { row.key == key and row.cells.size == columns.size }
+  require every row in new_right { row.key == key and row.cells.size == columns.size }
+
+  claim after.describes(columns, left + new_left, right + new_right, options)
+
+  describes_new_key(before.report, after.report, columns, key, left, right, new_left, new_right)
+  pairs_with_new_key(key, left, right, new_left, new_right)
+  summarize_new_pairs(
+    after.report.columns,
+    before.report.columns,
+    columns,
+    all_pairs(left, right),
+    as_pair(new_left, new_right),
+    options,
+  )
+  shows_new_unmatched(after.report, before.report, key, left, right, new_left, new_right, options)
+  show_new_duplicate(
+    after.report.duplicate_examples, before.report.duplicate_examples, key, left, right, new_left,
+    new_right, options,
+  )
+}
+
 // What's true of a report between one key and the next.
 spec fn Report.describes<K: Owned + Ordered>(
   self,

@@ -3,6 +3,35 @@
 
 part of tablediff
 
+// All that a report says is true of these two sources.
+spec fn Report.is_true_of<K: Owned + Ordered>(
+  self,
+  columns: [Column],
+  left: [Row<K>],
+  right: [Row<K>],
+  options: Options,
+) -> Bool {
+  opaque
+
+  pairs = all_pairs(left, right)
+  changes = changes_in(columns, pairs)
+
+  // Every row is counted exactly once.
+  @left.rows == left.size
+    and @left.add_up()
+    and @right.rows == right.size
+    and @right.add_up()
+    // Each is counted as what it is, and so is each change in a column.
+    and @has_true_counts(columns, left, right)
+    // Each example is a real row, and is among the first few of its kind.
+    and summarize_columns(@columns, columns, pairs, options)
+    and @shows_unmatched(left, right, options)
+    and show_duplicates(@duplicate_examples, left, right, options)
+    // The combinations that are listed are the commonest, with exact counts and real examples.
+    and are_commonest(@combinations, columns, changes, options)
+    and @combination_count == number_of_combinations(changes)
+}
+
 spec fn rows_with<K: Owned + Ordered>(key: K, rows: [Row<K>]) -> [Row<K>] {
   rows.filter(row => row.key == key)
 }

@@ -66,43 +66,9 @@ fn walk<K: Ordered + Copy + Owned, E>(
   proved require identical(left, Cursor<K> { side: :left, column_count: columns.size })
   proved require identical(right, Cursor<K> { side: :right, column_count: columns.size })
 
-  // There's only a report if both sources were read to their ends, and were in order.
   claim if succeeds { left.has_ended and right.has_ended }
   claim if succeeds { is_ascending(left.given) and is_ascending(right.given) }
-
-  // Every row is counted exactly once.
-  claim if succeeds { result.left.rows == left.given.size and result.left.add_up() }
-  claim if succeeds {
-    result.right.rows == right.given.size and result.right.add_up()
-  }
-
-  // Each is counted as what it is, and so is each change in a column.
-  claim if succeeds { result.has_true_counts(columns, left.given, right.given) }
-
-  // Each example is a real row, and is among the first few of its kind.
-  claim if succeeds {
-    summarize_columns(result.columns, columns, all_pairs(left.given, right.given), options)
-  }
-
-  claim if succeeds { result.shows_unmatched(left.given, right.given, options) }
-  claim if succeeds {
-    show_duplicates(result.duplicate_examples, left.given, right.given, options)
-  }
-
-  // The combinations that are listed are the commonest, with exact counts and real examples.
-  claim if succeeds {
-    are_commonest(
-      result.combinations,
-      columns,
-      changes_in(columns, all_pairs(left.given, right.given)),
-      options,
-    )
-  }
-
-  claim if succeeds {
-    result.combination_count
-      == number_of_combinations(changes_in(columns, all_pairs(left.given, right.given)))
-  }
+  claim if succeeds { result.is_true_of(columns, left.given, right.given, options) }
 
   // The harm that must never happen: being told that all is well when it isn't.
   claim if succeeds and result.is_intact() { is_faithful_copy(columns, left.given, right.given) }
@@ -124,48 +90,17 @@ fn walk<K: Ordered + Copy + Owned, E>(
   right.read_head(next_right)
   while lowest_key(left.head, right.head) is some(key) {
     invariant left.is_sound() and right.is_sound()
-    invariant tally.report.describes(columns, left.taken, right.taken)
-    invariant summarize_columns(
-      tally.report.columns,
-      columns,
-      all_pairs(left.taken, right.taken),
-      options,
-    )
-    invariant tally.report.shows_unmatched(left.taken, right.taken, options)
-    invariant show_duplicates(tally.report.duplicate_examples, left.taken, right.taken, options)
-    invariant tally.combinations.is_sound() and tally.combinations.options == options
-    invariant identical(
-      tally.combinations.changes,
-      changes_in(columns, all_pairs(left.taken, right.taken)),
-    )
+    invariant tally.describes(columns, left.taken, right.taken, options)
     invariant left.is_beyond(left.taken) and left.is_beyond(right.taken)
     invariant right.is_beyond(left.taken) and right.is_beyond(right.taken)
 
-    spec before = (tally.report, left.taken, right.taken)
+    spec before = (tally, left.taken, right.taken)
     left_run = left.take_run(key, max_kept, next_left)
     right_run = right.take_run(key, max_kept, next_right)
 
     spec added = (left_run.rows, right_run.rows)
     tally.add(key, left_run, right_run)
-    proof describes_new_key(
-      before.0, tally.report, columns, key, before.1, before.2, added.0, added.1,
-    )
-    proof shows_new_unmatched(
-      tally.report, before.0, key, before.1, before.2, added.0, added.1, options,
-    )
-    proof show_new_duplicate(
-      tally.report.duplicate_examples, before.0.duplicate_examples, key, before.1, before.2,
-      added.0, added.1, options,
-    )
-    proof pairs_with_new_key(key, before.1, before.2, added.0, added.1)
-    proof summarize_new_pairs(
-      tally.report.columns,
-      before.0.columns,
-      columns,
-      all_pairs(before.1, before.2),
-      as_pair(added.0, added.1),
-      options,
-    )
+    proof tallies_new_key(before.0, tally, key, before.1, before.2, added.0, added.1)
   }
 
   tally.finish()

@@ -11,13 +11,7 @@ type Tally<K: Owned> {
 }
 
 fn Tally.new<K: Owned + Ordered>(columns: [Column], options: Options) -> Tally<K> {
-  claim identical(result.columns, columns) and result.report.columns.size == columns.size
-  claim result.options == options and result.combinations.options == options
-  claim result.combinations.is_sound() and result.combinations.changes.size == 0
-  claim result.report.describes(columns, [], [])
-  claim summarize_columns(result.report.columns, columns, [], options)
-  claim result.report.shows_unmatched([], [], options)
-  claim show_duplicates(result.report.duplicate_examples, [], [], options)
+  claim result.describes(columns, [], [], options)
 
   report = Report<K> {
     left: Counts {},
@@ -45,32 +39,7 @@ fn Tally.add<K: Owned + Copy + Ordered>(
   proved require left_run.rows.size + right_run.rows.size > 0
   proved require all_have(key, left_run.rows) and all_have(key, right_run.rows)
   proved require @report.columns.size == @columns.size and @combinations.is_sound()
-  spec left_rows = (old left_run).rows
-  spec right_rows = (old right_run).rows
-  claim identical(@columns, old @columns) and @report.columns.size == @columns.size
-  claim @options == old @options and @combinations.options == old @combinations.options
-  claim @combinations.is_sound()
-  claim identical(
-    @combinations.changes,
-    old @combinations.changes + changes_in(@columns, as_pair(left_rows, right_rows)),
-  )
-  claim @report.has_added(old @report, @columns, left_rows, right_rows)
-  claim have_added(
-    @report.columns,
-    old @report.columns,
-    @columns,
-    as_pair(left_rows, right_rows),
-    @options,
-  )
-  claim @report.has_added_unmatched(old @report, left_rows, right_rows, @options)
-  claim have_added_duplicate(
-    @report.duplicate_examples,
-    old @report.duplicate_examples,
-    key,
-    left_rows,
-    right_rows,
-    @options,
-  )
+  claim @has_added(old self, key, (old left_run).rows, (old right_run).rows)
 
   left = take left_run.group
   right = take right_run.group
