@@ -110,11 +110,23 @@ fn Cursor.take_run<K: Owned + Copy + Ordered, E>(
   edit self,
   key: K,
   max_kept: Size,
-  next_row: fn() -> Row<K>? fails E,
+  next_row: fn(Size) -> Row<K>? fails E,
 ) -> Run<K> {
   proved require @is_sound() and max_kept >= 1
   proved require if @head is some(head) { key <= head.key }
   claim @side == old @side and @column_count == old @column_count
+
+  // It reads on from where it was in its own source.
+  claim before ask_source<K>(side, at, _) {
+    side == old @side and not old @has_ended and is_next_request<K>(side, at - old @rows_read)
+  }
+
+  claim is_only_one_asked<K>(@side)
+  claim @has_followed_since(old self)
+  claim if (old self).has_read(next_row) { @has_read(next_row) }
+  claim if succeeds { @has_asked_since(old self) }
+
+  // The run has the rows that have left the cursor, which are all that have the key.
   claim if succeeds { @is_sound() and result.is_sound(max_kept) }
   claim if succeeds { identical(@taken, old @taken + result.rows) }
   claim if succeeds {
@@ -132,6 +144,16 @@ fn Cursor.take_run<K: Owned + Copy + Ordered, E>(
 
   var run = Run<K> {}
   while @head is some(head) and head.key == key {
+    invariant is_only_one_asked<K>(@side)
+    invariant @has_followed_since(old self)
+    invariant if (old self).has_read(next_row) { @has_read(next_row) }
+    invariant @has_asked_since(old self)
+    invariant @is_sound() and run.is_sound(max_kept) and @column_count == old @column_count
+    invariant identical(@taken, old @taken + run.rows)
+    invariant every earlier in run.rows {
+      earlier.key == key and earlier.cells.size == @column_count
+    }
+
     row = @head.take() else panic("the loop has just seen this row")
     @taken = proof_only(@taken + [row])
     run.rows = proof_only(run.rows + [row])
@@ -147,9 +169,8 @@ fn Cursor.take_run<K: Owned + Copy + Ordered, E>(
   run
 }
 
-// This is the only place where a source is called.
-fn Cursor.read_head<K: Owned + Copy, E>(edit self, next_row: fn() -> Row<K>? fails E) {
-  row = next_row() else {
+fn Cursor.read_head<K: Owned + Copy, E>(edit self, next_row: fn(Size) -> Row<K>? fails E) {
+  row = ask_source(@side, @rows_read, next_row) else {
     @has_ended = proof_only(true)
     return
   }
@@ -167,4 +188,14 @@ fn Cursor.read_head<K: Owned + Copy, E>(edit self, next_row: fn() -> Row<K>? fai
   }
 
   @head = row
+}
+
+// This is the only place where a source is called. `at` is how many rows it has returned so far.
+// Claims can name this function's calls, and not a closure's, which is why it's told the side.
+fn ask_source<K: Owned, E>(
+  _side: Side,
+  at: Size,
+  next_row: fn(Size) -> Row<K>? fails E,
+) -> Row<K>? {
+  next_row(at)
 }

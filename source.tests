@@ -6,7 +6,7 @@ fn rows_of(keys: [Int]) -> Deque<Row<Int>> {
 
 fn started(side: Side, column_count: Size, edit rows: Deque<Row<Int>>) -> Cursor<Int> {
   var cursor = Cursor<Int> { side, column_count }
-  cursor.read_head(() => rows.pop_front())
+  cursor.read_head(_ => rows.pop_front())
   cursor
 }
 
@@ -14,19 +14,19 @@ test "a group counts all of a key's rows, and keeps the first few" {
   var rows = rows_of([1, 1, 1, 4])
   var cursor = started(:left, 1, edit rows)
 
-  ones = cursor.take_run(1, 2, () => rows.pop_front()).group
+  ones = cursor.take_run(1, 2, _ => rows.pop_front()).group
   expect ones.count == 3
   expect ones.first_rows.map(row => row.cells[0] else "null") == ["row 1", "row 2"]
 
-  expect cursor.take_run(2, 2, () => rows.pop_front()).group.count == 0
-  expect cursor.take_run(4, 2, () => rows.pop_front()).group.count == 1
+  expect cursor.take_run(2, 2, _ => rows.pop_front()).group.count == 0
+  expect cursor.take_run(4, 2, _ => rows.pop_front()).group.count == 1
   expect cursor.head is none and cursor.rows_read == 4
 }
 
 test "a key that's less than the one before it is named" {
   var rows = rows_of([5, 5, 3, 9])
   var cursor = started(:right, 1, edit rows)
-  expect cursor.take_run(5, 1, () => rows.pop_front()) fails OutOfOrder {
+  expect cursor.take_run(5, 1, _ => rows.pop_front()) fails OutOfOrder {
     side: :right,
     row_number: 3,
     key: 3,

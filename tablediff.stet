@@ -10,6 +10,7 @@ part counting_lemmas
 part example_lemmas
 part meaning
 part printing
+part reading
 part report
 part source
 part tally
@@ -31,9 +32,27 @@ pub fn compare<K: Ordered + Key + Copy + Owned, E>(
   next_right: fn() -> Row<K>? fails E,
   options: Options = Options {},
 ) -> Report<K> fails OutOfOrder<K> | WrongWidth<K> | E {
+  // Each source is asked for one row after another, and never once it has ended.
+  claim before ask_source<K>(side, at, _) { is_next_request<K>(side, at) }
+
+  // Whatever rows the sources hold, the claims of `compare_lists` are true of those.
+  claim every lefts: List<Row<K>> {
+    every rights: List<Row<K>> {
+      if source_holds(:left, lefts) and source_holds(:right, rights) {
+        (if succeeds { is_ascending(lefts) and is_ascending(rights) })
+          and (if succeeds { result.is_true_of(columns, lefts, rights, options) })
+          and (if succeeds and result.is_intact() { is_faithful_copy(columns, lefts, rights) })
+          and (if fails OutOfOrder(refusal) { refusal.is_true_of(on(refusal.side, lefts, rights)) })
+          and (if fails WrongWidth(refusal) {
+            refusal.is_true_of(columns, on(refusal.side, lefts, rights))
+          })
+      }
+    }
+  }
+
   var left = Cursor<K> { side: :left, column_count: columns.size }
   var right = Cursor<K> { side: :right, column_count: columns.size }
-  walk(columns, edit left, edit right, next_left, next_right, options)
+  walk(columns, edit left, edit right, _ => next_left(), _ => next_right(), options)
 }
 
 // Like `compare`, for rows that are already in memory.
@@ -43,34 +62,55 @@ pub fn compare_lists<K: Ordered + Key + Copy + Owned>(
   right: [Row<K>],
   options: Options = Options {},
 ) -> Report<K> fails OutOfOrder<K> | WrongWidth<K> {
-  var left_at = 0, right_at = 0
-  compare(columns, () => next_in(left, edit left_at), () => next_in(right, edit right_at), options)
+  // There's only a report on sorted rows, and all that it says is true.
+  claim if succeeds { is_ascending(left) and is_ascending(right) }
+  claim if succeeds { result.is_true_of(columns, left, right, options) }
+
+  // The harm that must never happen: being told that all is well when it isn't.
+  claim if succeeds and result.is_intact() { is_faithful_copy(columns, left, right) }
+
+  // A refusal names a row that's at fault, so rows that have no fault are never refused.
+  claim if fails OutOfOrder(refusal) { refusal.is_true_of(on(refusal.side, left, right)) }
+  claim if fails WrongWidth(refusal) { refusal.is_true_of(columns, on(refusal.side, left, right)) }
+
+  var left_cursor = Cursor<K> { side: :left, column_count: columns.size }
+  var right_cursor = Cursor<K> { side: :right, column_count: columns.size }
+  walk(
+    columns,
+    edit left_cursor,
+    edit right_cursor,
+    at => row_at(left, at),
+    at => row_at(right, at),
+    options,
+  )
 }
 
-fn next_in<K: Copy + Owned>(rows: [Row<K>], edit at: Int) -> Row<K>? {
-  row = try rows.get(at)
-  at += 1
-  row
-}
+fn row_at<K: Copy + Owned>(rows: [Row<K>], at: Size) -> Row<K>? { try rows.get(at) }
 
-// The body of `compare`. The cursors are parameters so that its claims can name the rows that the
-// sources gave.
+// The body of `compare` and `compare_lists`. Each source is passed the position of the row that's
+// wanted. The cursors are parameters so that its claims can name the rows that the sources gave.
 fn walk<K: Ordered + Copy + Owned, E>(
   columns: [Column],
   edit left: Cursor<K>,
   edit right: Cursor<K>,
-  next_left: fn() -> Row<K>? fails E,
-  next_right: fn() -> Row<K>? fails E,
+  next_left: fn(Size) -> Row<K>? fails E,
+  next_right: fn(Size) -> Row<K>? fails E,
   options: Options,
 ) -> Report<K> {
-  proved require identical(left, Cursor<K> { side: :left, column_count: columns.size })
-  proved require identical(right, Cursor<K> { side: :right, column_count: columns.size })
+  spec left_start = Cursor<K> { side: :left, column_count: columns.size }
+  spec right_start = Cursor<K> { side: :right, column_count: columns.size }
+  proved require identical(left, left_start) and identical(right, right_start)
 
+  // The cursors have been given just what the sources hold.
+  claim before ask_source<K>(side, at, _) { is_next_request<K>(side, at) }
+  claim left.side == :left and left.has_followed_since(left_start)
+  claim right.side == :right and right.has_followed_since(right_start)
+  claim left.has_read(next_left) and right.has_read(next_right)
+
+  // There's only a report if both sources were read to their ends, and were in order.
   claim if succeeds { left.has_ended and right.has_ended }
   claim if succeeds { is_ascending(left.given) and is_ascending(right.given) }
   claim if succeeds { result.is_true_of(columns, left.given, right.given, options) }
-
-  // The harm that must never happen: being told that all is well when it isn't.
   claim if succeeds and result.is_intact() { is_faithful_copy(columns, left.given, right.given) }
 
   // A refusal names the row that's at fault, and nothing more is read from its source.
@@ -89,6 +129,9 @@ fn walk<K: Ordered + Copy + Owned, E>(
   left.read_head(next_left)
   right.read_head(next_right)
   while lowest_key(left.head, right.head) is some(key) {
+    invariant left.has_asked_since(left_start) and right.has_asked_since(right_start)
+    invariant left.has_followed_since(left_start) and right.has_followed_since(right_start)
+    invariant left.has_read(next_left) and right.has_read(next_right)
     invariant left.is_sound() and right.is_sound()
     invariant tally.describes(columns, left.taken, right.taken, options)
     invariant left.is_beyond(left.taken) and left.is_beyond(right.taken)

@@ -136,7 +136,11 @@ fn rows_of(drafts: [Draft]) -> List<Row<Int>> {
 }
 
 fn expect_agreement(left: [Row<Int>], right: [Row<Int>], options: Options) {
-  expect tablediff.compare_lists(columns(), left, right, options) == model(left, right, options)
+  expected = model(left, right, options)
+  expect tablediff.compare_lists(columns(), left, right, options) == expected
+
+  var lefts = left.reversed(), rights = right.reversed()
+  expect tablediff.compare(columns(), () => lefts.pop(), () => rights.pop(), options) == expected
 }
 
 test "it agrees with the model on any sorted rows" (
