@@ -241,13 +241,34 @@ proof fn unmatched_with_new_key<K: Owned + Ordered>(
     rows_with_new_key(row.key, key, right, new_right)
   }
 
-  prove identical(unmatched_in(earlier, all_left, all_right), unmatched_in(earlier, left, right))
+  unmatched_are_unchanged(earlier, left, right, all_left, all_right)
 
   rows_with_new_key(key, key, left, new_left)
   rows_with_new_key(key, key, right, new_right)
   prove identical(
     unmatched_in(added, all_left, all_right),
     if new_left.size + new_right.size == 1 { added } else { [] },
+  )
+}
+
+proof fn unmatched_are_unchanged<K: Owned + Ordered>(
+  rows: [Row<K>],
+  left: [Row<K>],
+  right: [Row<K>],
+  all_left: [Row<K>],
+  all_right: [Row<K>],
+) {
+  require every row in rows {
+    identical(rows_with(row.key, all_left), rows_with(row.key, left))
+      and identical(rows_with(row.key, all_right), rows_with(row.key, right))
+  }
+
+  claim identical(unmatched_in(rows, all_left, all_right), unmatched_in(rows, left, right))
+
+  filter_same(
+    rows,
+    row => is_only_one(row.key, all_left, all_right),
+    row => is_only_one(row.key, left, right),
   )
 }
 

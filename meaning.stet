@@ -189,7 +189,11 @@ spec fn unmatched_in<K: Owned + Ordered>(
   left: [Row<K>],
   right: [Row<K>],
 ) -> [Row<K>] {
-  rows.filter(row => rows_with(row.key, left).size + rows_with(row.key, right).size == 1)
+  rows.filter(row => is_only_one(row.key, left, right))
+}
+
+spec fn is_only_one<K: Owned + Ordered>(key: K, left: [Row<K>], right: [Row<K>]) -> Bool {
+  rows_with(key, left).size + rows_with(key, right).size == 1
 }
 
 spec fn Report.shows_unmatched<K: Owned + Ordered>(

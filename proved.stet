@@ -1,14 +1,21 @@
 // A generic function is proved for the types and closures that it's given, so this file gives
-// `compare` some. Nothing is known of what the port returns, so the proofs cover any sequence of
-// rows and failures. The package's users can't import this file.
+// `compare` and `compare_lists` some. Nothing is known of what the port returns, so the proofs
+// cover any sequence of rows and failures. The package's users can't import this file.
 
+import time { Date }
 import ./tablediff { Column, Options, Report, Row }
 
 pub data Broken {}
 
+// A key of several parts, with one of each kind.
+pub type Parts = (Text, Date, Int)
+
 pub port Sources {
   next_by_number(is_left: Bool) -> Row<Int>? fails Broken
   next_by_text(is_left: Bool) -> Row<Text>? fails Broken
+  next_by_date(is_left: Bool) -> Row<Date>? fails Broken
+  next_by_two_numbers(is_left: Bool) -> Row<(Int, Int)>? fails Broken
+  next_by_parts(is_left: Bool) -> Row<Parts>? fails Broken
 }
 
 pub fn compare_by_number(columns: [Column], options: Options) -> Report<Int> {
@@ -20,6 +27,15 @@ pub fn compare_by_number(columns: [Column], options: Options) -> Report<Int> {
   )
 }
 
+pub fn compare_lists_by_number(
+  columns: [Column],
+  left: [Row<Int>],
+  right: [Row<Int>],
+  options: Options,
+) -> Report<Int> {
+  tablediff.compare_lists(columns, left, right, options)
+}
+
 pub fn compare_by_text(columns: [Column], options: Options) -> Report<Text> {
   tablediff.compare(
     columns,
@@ -27,4 +43,67 @@ pub fn compare_by_text(columns: [Column], options: Options) -> Report<Text> {
     () => Sources.next_by_text(false),
     options,
   )
+}
+
+pub fn compare_lists_by_text(
+  columns: [Column],
+  left: [Row<Text>],
+  right: [Row<Text>],
+  options: Options,
+) -> Report<Text> {
+  tablediff.compare_lists(columns, left, right, options)
+}
+
+pub fn compare_by_date(columns: [Column], options: Options) -> Report<Date> {
+  tablediff.compare(
+    columns,
+    () => Sources.next_by_date(true),
+    () => Sources.next_by_date(false),
+    options,
+  )
+}
+
+pub fn compare_lists_by_date(
+  columns: [Column],
+  left: [Row<Date>],
+  right: [Row<Date>],
+  options: Options,
+) -> Report<Date> {
+  tablediff.compare_lists(columns, left, right, options)
+}
+
+pub fn compare_by_two_numbers(columns: [Column], options: Options) -> Report<(Int, Int)> {
+  tablediff.compare(
+    columns,
+    () => Sources.next_by_two_numbers(true),
+    () => Sources.next_by_two_numbers(false),
+    options,
+  )
+}
+
+pub fn compare_lists_by_two_numbers(
+  columns: [Column],
+  left: [Row<(Int, Int)>],
+  right: [Row<(Int, Int)>],
+  options: Options,
+) -> Report<(Int, Int)> {
+  tablediff.compare_lists(columns, left, right, options)
+}
+
+pub fn compare_by_parts(columns: [Column], options: Options) -> Report<Parts> {
+  tablediff.compare(
+    columns,
+    () => Sources.next_by_parts(true),
+    () => Sources.next_by_parts(false),
+    options,
+  )
+}
+
+pub fn compare_lists_by_parts(
+  columns: [Column],
+  left: [Row<Parts>],
+  right: [Row<Parts>],
+  options: Options,
+) -> Report<Parts> {
+  tablediff.compare_lists(columns, left, right, options)
 }
