@@ -346,3 +346,69 @@ proof fn present_key_is_below<K: Owned + Ordered>(present: K, key: K, rows: [Row
   require all_below(key, rows)
   claim if rows_with(present, rows).size > 0 { present < key }
 }
+
+proof fn true_report_shows_real_changes<K: Owned + Ordered>(
+  report: Report<K>,
+  columns: [Column],
+  left: [Row<K>],
+  right: [Row<K>],
+  options: Options,
+) {
+  require report.is_true_of(columns, left, right, options)
+  claim report.shows_real_changes(left, right)
+
+  pairs = all_pairs(left, right)
+  pairs_are_real(left, left, right)
+  changes_are_real(columns, pairs, left, right)
+  prove summarize_columns(report.columns, columns, pairs, options)
+  prove every at, column in report.columns {
+    every pair in column.examples { pair.is_from(left, right) and pair.is_unequal_at(at) }
+  } by {
+    prove every other in changed_at(at, columns, pairs) {
+      other.is_from(left, right) and other.is_unequal_at(at)
+    }
+
+    prove identical(column.examples, first_few(changed_at(at, columns, pairs), options))
+  }
+
+  prove are_commonest(report.combinations, columns, changes_in(columns, pairs), options)
+  prove every combination in report.combinations {
+    every pair in combination.examples {
+      is_example_of(combination.positions, pair, changes_in(columns, pairs))
+    }
+  }
+}
+
+proof fn pairs_are_real<K: Owned + Ordered>(rows: [Row<K>], left: [Row<K>], right: [Row<K>]) {
+  claim every pair in pairs_of(rows, left, right) { pair.is_from(left, right) }
+
+  if rows.last() is some(last) {
+    earlier = rows[..rows.size - 1]
+    added = as_pair(rows_with(last.key, left), rows_with(last.key, right))
+    pairs_are_real(earlier, left, right)
+    prove identical(pairs_of(rows, left, right), pairs_of(earlier, left, right) + added)
+    prove every pair in added { pair.is_from(left, right) }
+  }
+}
+
+proof fn changes_are_real<K: Owned + Ordered>(
+  columns: [Column],
+  pairs: [Pair<K>],
+  left: [Row<K>],
+  right: [Row<K>],
+) {
+  require every pair in pairs { pair.is_from(left, right) }
+  claim every change in changes_in(columns, pairs) {
+    change.pair.is_from(left, right)
+      and every at in change.positions { change.pair.is_unequal_at(at) }
+  }
+
+  if pairs.last() is some(last) {
+    earlier = pairs[..pairs.size - 1]
+    changes_are_real(columns, earlier, left, right)
+    prove identical(
+      changes_in(columns, pairs),
+      changes_in(columns, earlier) + as_change(columns, last),
+    )
+  }
+}

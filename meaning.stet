@@ -258,6 +258,7 @@ spec data Change<K> { positions: List<Size>, pair: Pair<K> }
 
 // The positions below `end` in which a pair differs, in ascending order.
 spec fn positions_changed<K: Owned>(end: Int, columns: [Column], pair: Pair<K>) -> [Size] {
+  claim every at in result { differs_at(at, columns, pair.left, pair.right) }
   claim (result.size == 0)
     == every at in 0..end { not differs_at(at, columns, pair.left, pair.right) }
 
@@ -376,4 +377,32 @@ spec fn is_faithful_row<K: Owned + Ordered>(
     and every at in 0..columns.size {
       left.cells[at] == right.cells[at] or columns[at].accepts(left.cells[at], right.cells[at])
     }
+}
+
+// No example of a change is made up. Like `is_faithful_copy`, this uses none of the definitions of
+// what's counted.
+spec fn Report.shows_real_changes<K: Owned + Ordered>(
+  self,
+  left: [Row<K>],
+  right: [Row<K>],
+) -> Bool {
+  opaque
+
+  (every at, column in @columns {
+    every pair in column.examples { pair.is_from(left, right) and pair.is_unequal_at(at) }
+  })
+    and every combination in @combinations {
+      every pair in combination.examples {
+        pair.is_from(left, right) and every at in combination.positions { pair.is_unequal_at(at) }
+      }
+    }
+}
+
+spec fn Pair.is_from<K: Owned + Ordered>(self, left: [Row<K>], right: [Row<K>]) -> Bool {
+  (any row in left { row.key == @key and row.cells == @left })
+    and any row in right { row.key == @key and row.cells == @right }
+}
+
+spec fn Pair.is_unequal_at(self, at: Int) -> Bool {
+  0 <= at < min(@left.size, @right.size) and @left[at] != @right[at]
 }

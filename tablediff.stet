@@ -42,6 +42,7 @@ pub fn compare<K: Ordered + Key + Copy + Owned, E>(
         (if succeeds { is_ascending(lefts) and is_ascending(rights) })
           and (if succeeds { result.is_true_of(columns, lefts, rights, options) })
           and (if succeeds and result.is_intact() { is_faithful_copy(columns, lefts, rights) })
+          and (if succeeds { result.shows_real_changes(lefts, rights) })
           and (if fails OutOfOrder(refusal) { refusal.is_true_of(on(refusal.side, lefts, rights)) })
           and (if fails WrongWidth(refusal) {
             refusal.is_true_of(columns, on(refusal.side, lefts, rights))
@@ -66,8 +67,10 @@ pub fn compare_lists<K: Ordered + Key + Copy + Owned>(
   claim if succeeds { is_ascending(left) and is_ascending(right) }
   claim if succeeds { result.is_true_of(columns, left, right, options) }
 
-  // The harm that must never happen: being told that all is well when it isn't.
+  // The harm that must never happen: being told that all is well when it isn't, or being sent after
+  // a change that isn't there.
   claim if succeeds and result.is_intact() { is_faithful_copy(columns, left, right) }
+  claim if succeeds { result.shows_real_changes(left, right) }
 
   // A refusal names a row that's at fault, so rows that have no fault are never refused.
   claim if fails OutOfOrder(refusal) { refusal.is_true_of(on(refusal.side, left, right)) }
@@ -112,6 +115,9 @@ fn walk<K: Ordered + Copy + Owned, E>(
   claim if succeeds { is_ascending(left.given) and is_ascending(right.given) }
   claim if succeeds { result.is_true_of(columns, left.given, right.given, options) }
   claim if succeeds and result.is_intact() { is_faithful_copy(columns, left.given, right.given) }
+  claim if succeeds { result.shows_real_changes(left.given, right.given) } by {
+    true_report_shows_real_changes(result, columns, left.given, right.given, options)
+  }
 
   // A refusal names the row that's at fault, and nothing more is read from its source.
   claim if fails OutOfOrder(refusal) {
