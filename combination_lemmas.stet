@@ -101,9 +101,6 @@ proof fn counts_stay_true<K: Owned>(
   require are_true_counts(before, changes), has_counted(after, before, id, change.positions)
   claim are_true_counts(after, changes + [change])
 
-  prove (occurrences(change.positions, changes) > 0) == before.has(change.positions)
-  prove identical((changes + [change])[..changes.size], changes)
-  prove after.size == number_of_combinations(changes + [change])
   prove every other in 0..after.size {
     (positions_at(other, after) == change.positions) == (other == id)
   }
@@ -129,47 +126,6 @@ proof fn examples_stay_true<K: Owned>(
   require has_counted(counts_after, counts_before, id, change.positions),
     has_offered(after, before, id, change.pair, options)
   claim are_true_examples(after, counts_after, changes + [change], options)
-
-  prove every other, examples in after {
-    0 <= other < counts_after.size
-      and are_examples_of(positions_at(other, counts_after), examples, changes + [change], options)
-  } by {
-    if other == id {
-      examples_gain_one(examples, before.get(id) else [], changes, change, options)
-    } else {
-      prove identical(before.get(other), some(examples))
-      examples_outlast(positions_at(other, counts_before), examples, changes, change, options)
-    }
-  }
-}
-
-proof fn examples_gain_one<K: Owned>(
-  after: [Pair<K>],
-  before: [Pair<K>],
-  changes: [Change<K>],
-  change: Change<K>,
-  options: Options,
-) {
-  require before.size == 0 or are_examples_of(change.positions, before, changes, options)
-  require was_offered(after, before, [change.pair], options)
-  claim are_examples_of(change.positions, after, changes + [change], options)
-
-  if before.size > 0 {
-    examples_outlast(change.positions, before, changes, change, options)
-  }
-
-  prove identical((changes + [change])[changes.size], change)
-}
-
-proof fn examples_outlast<K: Owned>(
-  positions: [Size],
-  examples: [Pair<K>],
-  changes: [Change<K>],
-  change: Change<K>,
-  options: Options,
-) {
-  require are_examples_of(positions, examples, changes, options)
-  claim are_examples_of(positions, examples, changes + [change], options)
 }
 
 // A combination that occurs has examples afterward, and the ones without any are no commoner than
@@ -192,14 +148,9 @@ proof fn commonest_stay<K: Owned>(
   prove every other in 0..counts_after.size {
     if not after.has(other) { as_common_as(other, after.keys(), counts_after) >= kept }
   } by {
-    prove other != id and not before.has(other)
-    prove as_common_as(other, before.keys(), counts_before) >= kept
     prove every each in before.keys() {
       count_at(each, counts_after) >= count_at(each, counts_before)
     }
-
-    prove as_common_as(other, before.keys(), counts_after)
-      >= as_common_as(other, before.keys(), counts_before)
   }
 }
 
@@ -222,24 +173,15 @@ proof fn leaders_are_as_common<K: Owned>(
   }
 
   if not examples_by_id.has(id) {
-    prove as_common_as(id, ids, counts) == as_common_as(id, examples_by_id.keys(), counts) >= few
     prove every at in 0..few { count_at(ids[at], counts) >= count_at(id, counts) } by {
       few_are_as_common(id, ids, at, counts)
     }
-  } else {
-    prove ids.has(id)
   }
 }
 
 proof fn few_are_as_common(id: Int, ids: [Int], at: Int, counts: CountsById) {
   require is_ranked(ids, counts), 0 <= at < ids.size
   claim if count_at(ids[at], counts) < count_at(id, counts) { as_common_as(id, ids, counts) <= at }
-
-  prove as_common_as(id, ids, counts)
-    == as_common_as(id, ids[..at], counts) + as_common_as(id, ids[at..], counts)
-  prove if count_at(ids[at], counts) < count_at(id, counts) {
-    as_common_as(id, ids[at..], counts) == 0
-  }
 }
 
 proof fn leaders_are_commonest<K: Owned>(
@@ -261,26 +203,10 @@ proof fn leaders_are_commonest<K: Owned>(
 
   claim are_commonest(listed, columns, tally.changes, tally.options)
 
-  prove every at in 0..listed.size { 0 <= ids[at] < counts.size }
-  prove every combination in listed {
-    combination.is_true_of(columns, tally.changes, tally.options)
-  }
-
-  prove every later in 0..ids.size {
-    every earlier in 0..later { ids[earlier] != ids[later] }
-  }
-
-  prove every later in 0..listed.size {
-    every earlier in 0..later { listed[earlier].positions != listed[later].positions }
-  }
-
-  prove has_commonest(tally.examples_by_id, counts, tally.options.max_combinations)
   prove every change in tally.changes {
     is_listed_or_no_commoner(change.positions, listed, tally.changes, tally.options)
   } by {
-    prove counts.has(change.positions)
     id = counts.position(change.positions) else 0
-    prove 0 <= id < counts.size and positions_at(id, counts) == change.positions
     leaders_are_as_common(id, ids, tally.examples_by_id, counts, tally.options.max_combinations)
   }
 }

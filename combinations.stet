@@ -29,9 +29,11 @@ fn CombinationTally.add<K: Owned + Copy>(edit self, positions: [Size], pair: Pai
   @changes = proof_only(@changes + [Change { positions, pair }])
   id = @counts.position_or_insert(positions, 0)
   @counts.value_at(id) += 1
-  prove has_counted(@counts, before.counts, id, positions)
   offer(edit @examples_by_id.get_or_insert(id, []), pair, @options)
-  prove has_offered(@examples_by_id, before.examples_by_id, id, pair, @options)
+
+  // This is all that the lemmas below know of what has changed.
+  prove has_counted(@counts, before.counts, id, positions)
+    and has_offered(@examples_by_id, before.examples_by_id, id, pair, @options)
 
   kept = @options.max_combinations + @runners_up
   proof {

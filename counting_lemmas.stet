@@ -156,9 +156,11 @@ proof fn describes_new_key<K: Owned + Ordered>(
 
   is_equal = is_found(:equal, columns, new_left, new_right)
   prove after.stated_count(:left, :equal) == before.stated_count(:left, :equal) + Int(is_equal)
-  prove after.stated_count(:right, :equal) == before.stated_count(:right, :equal) + Int(is_equal)
+
+  // Data is only intact if it was before, and the new key's rows are an equal pair.
   prove if after.is_intact() { before.is_intact() and is_equal }
   if after.is_intact() {
+    // That pair extends the copy.
     copy_with_new_key(columns, key, left, right, new_left, new_right)
   }
 }
@@ -199,14 +201,14 @@ proof fn count_with_new_key<K: Owned + Ordered>(
       and identical(rows_with(row.key, all_right), rows_with(row.key, right))
   } by {
     rows_with_new_key(row.key, key, left, new_left)
-    rows_with_new_key(row.key, key, right, new_right)
+    rows_with_new_key(row.key, key, right, new_right)  // The same goes for the right.
   }
 
   count_is_unchanged(earlier, finding, columns, left, right, all_left, all_right)
 
   // The new key has just the new rows.
   rows_with_new_key(key, key, left, new_left)
-  rows_with_new_key(key, key, right, new_right)
+  rows_with_new_key(key, key, right, new_right)  // The same goes for the right.
   count_of_one_key(added, key, finding, columns, all_left, all_right)
 }
 

@@ -10,11 +10,6 @@ spec fn was_offered<T: Exact>(after: [T], before: [T], items: [T], options: Opti
   )
 }
 
-proof fn offers_keep_first_few<T: Exact>(after: [T], earlier: [T], items: [T], options: Options) {
-  require was_offered(after, first_few(earlier, options), items, options)
-  claim identical(after, first_few(earlier + items, options))
-}
-
 // How a column's summary grows with one pair.
 spec fn ColumnSummary.has_added<K: Owned>(
   self,
@@ -60,32 +55,6 @@ proof fn summarize_new_pairs<K: Owned>(
   require summarize_columns(before, columns, earlier, options),
     have_added(after, before, columns, added, options)
   claim summarize_columns(after, columns, earlier + added, options)
-
-  if added.size == 0 {
-    prove identical(earlier + added, earlier)
-  } else {
-    prove identical(added, [added[0]])
-    prove every at in 0..columns.size {
-      after[at].name == columns[at].name
-        and after[at].tolerated == tolerated_at(at, columns, earlier + added)
-        and identical(
-          after[at].examples,
-          first_few(changed_at(at, columns, earlier + added), options),
-        )
-    } by {
-      prove after[at].has_added(before[at], at, columns, added[0], options)
-      prove identical(
-        changed_at(at, columns, earlier + added),
-        changed_at(at, columns, earlier) + changed_at(at, columns, added),
-      )
-      offers_keep_first_few(
-        after[at].examples,
-        changed_at(at, columns, earlier),
-        changed_at(at, columns, added),
-        options,
-      )
-    }
-  }
 }
 
 // The rows of a new key may add a pair, and change no earlier one.
@@ -193,21 +162,8 @@ proof fn shows_new_unmatched<K: Owned + Ordered>(
     after.has_added_unmatched(before, new_left, new_right, options)
   claim after.shows_unmatched(left + new_left, right + new_right, options)
 
-  is_unmatched = new_left.size + new_right.size == 1
   unmatched_with_new_key(left, new_left, key, left, right, new_left, new_right)
   unmatched_with_new_key(right, new_right, key, left, right, new_left, new_right)
-  offers_keep_first_few(
-    after.unmatched_left_examples,
-    unmatched_in(left, left, right),
-    if is_unmatched { new_left } else { [] },
-    options,
-  )
-  offers_keep_first_few(
-    after.unmatched_right_examples,
-    unmatched_in(right, left, right),
-    if is_unmatched { new_right } else { [] },
-    options,
-  )
 }
 
 proof fn unmatched_with_new_key<K: Owned + Ordered>(
@@ -233,14 +189,6 @@ proof fn unmatched_with_new_key<K: Owned + Ordered>(
       + if new_left.size + new_right.size == 1 { added } else { [] },
   )
 
-  prove every row in earlier {
-    identical(rows_with(row.key, all_left), rows_with(row.key, left))
-      and identical(rows_with(row.key, all_right), rows_with(row.key, right))
-  } by {
-    rows_with_new_key(row.key, key, left, new_left)
-    rows_with_new_key(row.key, key, right, new_right)
-  }
-
   unmatched_are_unchanged(earlier, left, right, all_left, all_right)
 
   rows_with_new_key(key, key, left, new_left)
@@ -264,12 +212,6 @@ proof fn unmatched_are_unchanged<K: Owned + Ordered>(
   }
 
   claim identical(unmatched_in(rows, all_left, all_right), unmatched_in(rows, left, right))
-
-  filter_same(
-    rows,
-    row => is_only_one(row.key, all_left, all_right),
-    row => is_only_one(row.key, left, right),
-  )
 }
 
 // How the examples of duplicates grow with the rows of one key.
@@ -317,34 +259,14 @@ proof fn show_new_duplicate<K: Owned + Ordered>(
 
   prove every duplicate in before {
     duplicate.key < key and duplicate.is_true_of(all_left, all_right, options)
-  } by {
-    prove duplicate.is_true_of(left, right, options)
-    present_key_is_below(duplicate.key, key, left)
-    present_key_is_below(duplicate.key, key, right)
-    rows_with_new_key(duplicate.key, key, left, new_left)
-    rows_with_new_key(duplicate.key, key, right, new_right)
   }
 
   rows_with_new_key(key, key, left, new_left)
   rows_with_new_key(key, key, right, new_right)
-  prove every duplicate in after { duplicate.is_true_of(all_left, all_right, options) }
-  prove every other: K {
-    if is_repeated(other, all_left, all_right) { is_shown_or_later(other, after, options) }
-  } by {
-    rows_with_new_key(other, key, left, new_left)
-    rows_with_new_key(other, key, right, new_right)
-    prove other == key or is_repeated(other, left, right)
-    prove other == key or is_shown_or_later(other, before, options)
-  }
 }
 
 spec fn all_below<K: Owned + Ordered>(key: K, rows: [Row<K>]) -> Bool {
   every row in rows { row.key < key }
-}
-
-proof fn present_key_is_below<K: Owned + Ordered>(present: K, key: K, rows: [Row<K>]) {
-  require all_below(key, rows)
-  claim if rows_with(present, rows).size > 0 { present < key }
 }
 
 proof fn true_report_shows_real_changes<K: Owned + Ordered>(
@@ -367,11 +289,8 @@ proof fn true_report_shows_real_changes<K: Owned + Ordered>(
     prove every other in changed_at(at, columns, pairs) {
       other.is_from(left, right) and other.is_unequal_at(at)
     }
-
-    prove identical(column.examples, first_few(changed_at(at, columns, pairs), options))
   }
 
-  prove are_commonest(report.combinations, columns, changes_in(columns, pairs), options)
   prove every combination in report.combinations {
     every pair in combination.examples {
       is_example_of(combination.positions, pair, changes_in(columns, pairs))
@@ -387,7 +306,6 @@ proof fn pairs_are_real<K: Owned + Ordered>(rows: [Row<K>], left: [Row<K>], righ
     added = as_pair(rows_with(last.key, left), rows_with(last.key, right))
     pairs_are_real(earlier, left, right)
     prove identical(pairs_of(rows, left, right), pairs_of(earlier, left, right) + added)
-    prove every pair in added { pair.is_from(left, right) }
   }
 }
 
@@ -406,9 +324,5 @@ proof fn changes_are_real<K: Owned + Ordered>(
   if pairs.last() is some(last) {
     earlier = pairs[..pairs.size - 1]
     changes_are_real(columns, earlier, left, right)
-    prove identical(
-      changes_in(columns, pairs),
-      changes_in(columns, earlier) + as_change(columns, last),
-    )
   }
 }

@@ -34,7 +34,6 @@ proof fn is_under_a_tenth(term: Number, exponent: Int, place: Int) {
 
   pow10_of_sum(term.ceiling - term.exponent, term.exponent - place)
   prove magnitude_of(term.in_units(place)) < pow10(term.ceiling - place)
-  pow10_grows(term.ceiling + 1 - place, exponent - place)
 }
 
 proof fn is_at_least_a_unit(count: Int, unit: Int) {
@@ -78,12 +77,6 @@ proof fn any_unit_will_do(a: Number, b: Number, limit: Number, lower: Int) {
   in_smaller_units(a, place, lower)
   in_smaller_units(b, place, lower)
   in_smaller_units(limit, place, lower)
-  scaling_keeps_distance(
-    a.in_units(place),
-    b.in_units(place),
-    limit.in_units(place),
-    pow10(place - lower),
-  )
 }
 
 // What it means to be within a limit that's |base| * fraction.

@@ -67,16 +67,5 @@ proof fn spelling_is_unique(numeral: Numeral, text: [u8]) {
   prove not mantissa.has('E') and not mantissa.has('e')
   prove not numeral.power.has('E')
   prove text == mantissa + numeral.marker + numeral.power
-  prove text.has('E') == (numeral.marker == "E")
-  cut_after(mantissa, numeral.marker, numeral.power, if text.has('E') { 'E' } else { 'e' })
-  prove numeral.sign.size == Int(mantissa.starts_with("-") or mantissa.starts_with("+"))
   prove mantissa[numeral.sign.size..] == unsigned and mantissa[..numeral.sign.size] == numeral.sign
-  cut_after(numeral.whole, numeral.point, numeral.fraction, '.')
-}
-
-proof fn cut_after(before: [u8], separator: [u8], after: [u8], byte: u8) {
-  require not before.has(byte), separator == [byte] or separator.size + after.size == 0
-  claim (before + separator + after).cut(byte).0 == before
-  claim (before + separator + after).cut(byte).1
-    == if separator.size == 0 { none } else { some(after) }
 }

@@ -144,15 +144,8 @@ fn Cursor.take_run<K: Owned + Copy + Ordered, E>(
 
   var run = Run<K> {}
   while @head is some(head) and head.key == key {
-    invariant is_only_one_asked<K>(@side)
-    invariant @has_followed_since(old self)
-    invariant if (old self).has_read(next_row) { @has_read(next_row) }
     invariant @has_asked_since(old self)
     invariant @is_sound() and run.is_sound(max_kept) and @column_count == old @column_count
-    invariant identical(@taken, old @taken + run.rows)
-    invariant every earlier in run.rows {
-      earlier.key == key and earlier.cells.size == @column_count
-    }
 
     row = @head.take() else panic("the loop has just seen this row")
     @taken = proof_only(@taken + [row])

@@ -137,7 +137,6 @@ fn walk<K: Ordered + Copy + Owned, E>(
   while lowest_key(left.head, right.head) is some(key) {
     invariant left.has_asked_since(left_start) and right.has_asked_since(right_start)
     invariant left.has_followed_since(left_start) and right.has_followed_since(right_start)
-    invariant left.has_read(next_left) and right.has_read(next_right)
     invariant left.is_sound() and right.is_sound()
     invariant tally.describes(columns, left.taken, right.taken, options)
     invariant left.is_beyond(left.taken) and left.is_beyond(right.taken)
