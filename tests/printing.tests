@@ -50,6 +50,47 @@ test "a report prints its counts, and then its examples" {
     """
 }
 
+test "every example is printed, with the cells of its own source" {
+  report = tablediff.compare_lists(
+    exact_columns(["x", "y"]),
+    rows(["1 a a", "2 b b", "3 c c", "4 d d", "5 e e", "8 h h", "8 i i"]),
+    rows(["1 A a", "2 B b", "3 c C", "6 F F", "7 G G", "8 H H", "9 J J", "9 K K"]),
+  )
+
+  expect "{report}".ends_with("""
+    Columns that changed together:
+      x: 2 rows
+        key 1: x "a" -> "A"
+        key 2: x "b" -> "B"
+      y: 1 row
+        key 3: y "c" -> "C"
+
+    Changes in each column:
+      x: 2 rows
+        key 1: "a" -> "A"
+        key 2: "b" -> "B"
+      y: 1 row
+        key 3: "c" -> "C"
+
+    Only on the left:
+      key 4: "d", "d"
+      key 5: "e", "e"
+
+    Only on the right:
+      key 6: "F", "F"
+      key 7: "G", "G"
+
+    Duplicate keys:
+      key 8: 2 rows on the left, 1 on the right
+        left:  "h", "h"
+        left:  "i", "i"
+        right: "H", "H"
+      key 9: 0 rows on the left, 2 on the right
+        right: "J", "J"
+        right: "K", "K"
+    """)
+}
+
 test "each count is printed on its own line, under its own source" {
   report = Report<Int> {
     ..tablediff.compare_lists<Int>([], [], []),
