@@ -23,6 +23,8 @@ spec fn Report.is_true_of<K: Owned + Ordered>(
     and @right.add_up()
     // Each is counted as what it is, and so is each change in a column.
     and @has_true_counts(columns, left, right)
+    // It's intact exactly when nothing else was found.
+    and @is_intact() == (@left.faults() + @right.faults() == 0)
     // Each example is a real row, and is among the first few of its kind.
     and summarize_columns(@columns, columns, pairs, options)
     and @shows_unmatched(left, right, options)
@@ -130,6 +132,8 @@ spec fn Report.has_true_counts<K: Owned + Ordered>(
     }
   }
 }
+
+spec fn Counts.faults(self) -> Int { @changed + @unmatched + @duplicate }
 
 spec fn Counts.add_up(self) -> Bool { @equal + @changed + @unmatched + @duplicate == @rows }
 
