@@ -87,24 +87,59 @@ key. A failure of your own source is passed on.
 
 Two million pairs of three-column rows take about a second, and under 1 MB. Memory doesn't grow with
 the rows, but does with the number of different combinations, since each is counted exactly: half a
-million of them took 73 MB.
+million of them take about 75 MB.
 
 ## What's proved
-For whatever rows the sources return, with keys that are Ints or Texts:
-- Each source's four counts add up to the number of rows that it returned.
-- Each of those counts, and each column's count of changes, is what you'd get by looking every row's
-  key up in both sources. So two rows are only paired if no other row has their key.
+These hold for both `compare` and `compare_lists`, whatever rows the sources have.
+[meaning.stet](meaning.stet) has the exact terms.
+
+**Counts**
+- Each source's four counts add up to its number of rows.
+- Each of those counts, and each column's `changed` and `tolerated`, is what you'd get by looking
+  every row's key up in both sources. So two rows are only paired if no other row has their key.
+- `is_intact()` is true exactly when no row is changed, unmatched or a duplicate. The sources then
+  line up row for row, with no key repeated, and every cell passes its column's rule.
+
+**Combinations and examples**
+- Each listed combination has its exact count, and `combination_count` is exact too.
+- Each is listed once, the commonest first. One is only left out if the list is full, and it's no
+  commoner than any that's listed. That holds after rare ones have lost their examples.
+- A combination's examples are real pairs that changed in just those columns. It has no more than
+  `max_examples`, and at least one unless that's 0.
+- The examples of each column, of unmatched rows and of duplicate keys are exactly the first few.
+
+**Reading and refusing**
 - There's only a report if both sources were read to their ends, and were in order.
-- `OutOfOrder` and `WrongWidth` name the last row read from a source, and that row is at fault.
-- `is_intact()` is only true if the sources line up row for row, with no key repeated, and every cell
-  passes its column's rule.
+- `compare` never calls a source that has ended.
+- `OutOfOrder` and `WrongWidth` name a row that's at fault, and each of their fields is right. So
+  sorted rows of the right width are never refused.
+
+**Rules**, which are proved of `Column.matches`
 - Identical cells always match, an exact column accepts nothing else, and only a custom rule can match
-  a null with a value.
+  a null with a value. On other cells, a custom column gives its function's answer.
+- A cell is read as a number exactly when it's spelled as one ([numeral.stet](numeral.stet)), and
+  with exactly the value that's written.
+- Under either tolerance, cells that aren't identical match exactly when both are numbers, and are
+  within it by exact arithmetic. The tolerance is the decimal that its float prints as.
 
-Those proofs are about calls that end without a panic, and take the other rules' answers as given.
+### Where the proofs stop
+- They cover keys of the types Int, Text, `time.Date`, `(Int, Int)` and `(Text, time.Date, Int)`.
+  Other keys run the same code, and can be added to [proved.stet](proved.stet).
+- They're about calls that end without a panic, and rely on the claims of Stet's own libraries.
+- For `compare`, a source is known by the calls of the one-line `ask_source`. That each of those makes
+  one call of the closure for its side is only tested.
 
-These are only tested: the case-blind, tolerance and custom rules, the `tolerated` counts, the
-combinations, the examples, the printed text, how `compare_lists` feeds its lists in, and that a
-source isn't called after its end. Whole reports are compared with a slow model on generated rows.
-Indexes and sums that aren't proved safe are checked at run time, and so is a tolerance: one that's
+### Only tested
+- Case folding, and which decimal a float prints as.
+- Which of two equally common combinations comes first, and which of a combination's rows are its
+  examples, each shown once.
+- The printed text, the default options, and that your source's own failure is passed on.
+- Memory. On Linux, [test/large.stet](test/large.stet) fails if millions of rows with few
+  combinations add over 1 MB, or half a million combinations add over 90 MB. No test checks speed.
+
+Whole reports from both calls are also compared with a slow model, on generated rows and with a column
+of each kind.
+
+### Checked at run time
+Indexes and sums that aren't proved safe are checked as they run, and so is a tolerance: one that's
 negative or not finite panics, so pass one from outside through `Tolerance.of` first.
