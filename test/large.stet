@@ -1,22 +1,8 @@
 // Compares sources that are made up as they're read, at sizes that the other tests don't reach. It
 // checks the answers, and the figures that README.md gives for memory.
 
-import io
 import tablediff { Column, Counts, Row }
-import unix { Process }
-
-data WrongAnswer { about: Text }
-
-fn check(is_right: Bool, about: Str) {
-  if not is_right { fail WrongAnswer { about } }
-}
-
-// Returns 0, 1, 2 and so on, and then none.
-fn next_below(edit at: Int, size: Int) -> Int? {
-  if at == size { return none }
-  at += 1
-  at - 1
-}
+import ./checks { check, check_memory, megabyte, next_below }
 
 fn customer(id: Int) -> Row<Int> {
   Row { key: id, cells: ["Name {id}", "User{id}@example.com", "{id}.50"] }
@@ -100,31 +86,6 @@ fn long_numbers() {
   nines = "9".repeat(200_000)
   check(column.matches("{nines}.99", "1e200000"), "a long number that's within the tolerance")
   check(not column.matches("{nines}.98", "1e200000"), "a long number that isn't")
-}
-
-// The most memory that this process has held, in bytes. `Process.resource_usage` won't do, since on
-// Linux it starts from the peak of whatever ran this script.
-fn peak_memory() -> Int {
-  status = io.read_text("/proc/self/status")
-  line = status.lines().first_where(it => it.starts_with("VmHWM:")) else panic("there's no peak")
-  kilobytes = line.words().list()[1].to_int() else panic("the peak isn't a number")
-  kilobytes * 1024
-}
-
-const megabyte = 1_000_000
-
-// A peak never falls, so the work that may take the least has to come first.
-fn check_memory<E>(about: Str, limit: Int, work: fn() fails E) {
-  if Process.system() != :linux {
-    Console.print("{about}: memory is only measured on Linux")
-    return work()
-  }
-
-  start = peak_memory()
-  work()
-  growth = peak_memory() - start
-  Console.print("{about}: {growth.with_commas()} bytes")
-  check(growth <= limit, "{about} took {growth.with_commas()} bytes")
 }
 
 fn main() {
