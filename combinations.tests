@@ -8,7 +8,7 @@ test "dropping examples changes no count or rank, and leaves some for all that a
 ) {
   var tally = CombinationTally<Int> { options: Options { max_combinations }, runners_up }
   for key, position in changes {
-    tally.add([position], Pair { key, left: [], right: [] })
+    tally.add([position], Frozen.of(PairedRows { key, left: [], right: [] }))
     expect tally.examples_by_id.size <= 2 * (max_combinations + runners_up)
   }
 

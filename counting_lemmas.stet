@@ -3,7 +3,7 @@
 part of tablediff
 
 // What's true of a tally between one key and the next.
-spec fn Tally.describes<K: Owned + Ordered>(
+spec fn Tally.describes<K: Owned + Copy + Ordered>(
   self,
   columns: [Column],
   left: [Row<K>],
@@ -24,7 +24,7 @@ spec fn Tally.describes<K: Owned + Ordered>(
 }
 
 // How a tally grows with the rows of one key.
-spec fn Tally.has_added<K: Owned + Ordered>(
+spec fn Tally.has_added<K: Owned + Copy + Ordered>(
   self,
   before: Tally<K>,
   key: K,
@@ -46,7 +46,7 @@ spec fn Tally.has_added<K: Owned + Ordered>(
     and identical(@combinations.changes, before.combinations.changes + changes_in(@columns, pairs))
 }
 
-proof fn tallies_new_key<K: Owned + Ordered>(
+proof fn tallies_new_key<K: Owned + Copy + Ordered>(
   before: Tally<K>,
   after: Tally<K>,
   key: K,

@@ -58,7 +58,7 @@ proof fn summarize_new_pairs<K: Owned>(
 }
 
 // The rows of a new key may add a pair, and change no earlier one.
-proof fn pairs_with_new_key<K: Owned + Ordered>(
+proof fn pairs_with_new_key<K: Owned + Copy + Ordered>(
   key: K,
   left: [Row<K>],
   right: [Row<K>],
@@ -92,7 +92,7 @@ proof fn pairs_with_new_key<K: Owned + Ordered>(
   pairs_of_one_key(new_left, key, all_left, all_right)
 }
 
-proof fn pairs_are_unchanged<K: Owned + Ordered>(
+proof fn pairs_are_unchanged<K: Owned + Copy + Ordered>(
   rows: [Row<K>],
   left: [Row<K>],
   right: [Row<K>],
@@ -107,7 +107,7 @@ proof fn pairs_are_unchanged<K: Owned + Ordered>(
   claim identical(pairs_of(rows, all_left, all_right), pairs_of(rows, left, right))
 }
 
-proof fn pairs_of_one_key<K: Owned + Ordered>(
+proof fn pairs_of_one_key<K: Owned + Copy + Ordered>(
   rows: [Row<K>],
   key: K,
   left: [Row<K>],
@@ -269,7 +269,7 @@ spec fn all_below<K: Owned + Ordered>(key: K, rows: [Row<K>]) -> Bool {
   every row in rows { row.key < key }
 }
 
-proof fn true_report_shows_real_changes<K: Owned + Ordered>(
+proof fn true_report_shows_real_changes<K: Owned + Copy + Ordered>(
   report: Report<K>,
   columns: [Column],
   left: [Row<K>],
@@ -298,7 +298,11 @@ proof fn true_report_shows_real_changes<K: Owned + Ordered>(
   }
 }
 
-proof fn pairs_are_real<K: Owned + Ordered>(rows: [Row<K>], left: [Row<K>], right: [Row<K>]) {
+proof fn pairs_are_real<K: Owned + Copy + Ordered>(
+  rows: [Row<K>],
+  left: [Row<K>],
+  right: [Row<K>],
+) {
   claim every pair in pairs_of(rows, left, right) { pair.is_from(left, right) }
 
   if rows.last() is some(last) {

@@ -4,7 +4,7 @@
 part of tablediff
 
 // All that a report says is true of these two sources.
-spec fn Report.is_true_of<K: Owned + Ordered>(
+spec fn Report.is_true_of<K: Owned + Copy + Ordered>(
   self,
   columns: [Column],
   left: [Row<K>],
@@ -138,17 +138,21 @@ spec fn Counts.faults(self) -> Int { @changed + @unmatched + @duplicate }
 spec fn Counts.add_up(self) -> Bool { @equal + @changed + @unmatched + @duplicate == @rows }
 
 // The pair that a key's rows make, if each source has just one.
-spec fn as_pair<K: Owned>(left: [Row<K>], right: [Row<K>]) -> [Pair<K>] {
+spec fn as_pair<K: Owned + Copy>(left: [Row<K>], right: [Row<K>]) -> [Pair<K>] {
   if left.size != 1 or right.size != 1 { return [] }
-  [Pair { key: left[0].key, left: left[0].cells, right: right[0].cells }]
+  [Frozen.of(PairedRows { key: left[0].key, left: left[0].cells, right: right[0].cells })]
 }
 
 // The pairs that `rows` are in.
-spec fn pairs_of<K: Owned + Ordered>(rows: [Row<K>], left: [Row<K>], right: [Row<K>]) -> [Pair<K>] {
+spec fn pairs_of<K: Owned + Copy + Ordered>(
+  rows: [Row<K>],
+  left: [Row<K>],
+  right: [Row<K>],
+) -> [Pair<K>] {
   rows.flat_map(row => as_pair(rows_with(row.key, left), rows_with(row.key, right)))
 }
 
-spec fn all_pairs<K: Owned + Ordered>(left: [Row<K>], right: [Row<K>]) -> [Pair<K>] {
+spec fn all_pairs<K: Owned + Copy + Ordered>(left: [Row<K>], right: [Row<K>]) -> [Pair<K>] {
   pairs_of(left, left, right)
 }
 
@@ -258,7 +262,7 @@ spec fn is_shown_or_later<K: Owned + Ordered>(
 }
 
 // A pair, and the positions of the columns in which it differs.
-spec data Change<K> { positions: List<Size>, pair: Pair<K> }
+spec data Change<K: Owned> { positions: List<Size>, pair: Pair<K> }
 
 // The positions below `end` in which a pair differs, in ascending order.
 spec fn positions_changed<K: Owned>(end: Int, columns: [Column], pair: Pair<K>) -> [Size] {
@@ -402,11 +406,11 @@ spec fn Report.shows_real_changes<K: Owned + Ordered>(
     }
 }
 
-spec fn Pair.is_from<K: Owned + Ordered>(self, left: [Row<K>], right: [Row<K>]) -> Bool {
+spec fn PairedRows.is_from<K: Owned + Ordered>(self, left: [Row<K>], right: [Row<K>]) -> Bool {
   (any row in left { row.key == @key and row.cells == @left })
     and any row in right { row.key == @key and row.cells == @right }
 }
 
-spec fn Pair.is_unequal_at(self, at: Int) -> Bool {
+spec fn PairedRows.is_unequal_at(self, at: Int) -> Bool {
   0 <= at < min(@left.size, @right.size) and @left[at] != @right[at]
 }

@@ -5,7 +5,7 @@ part of tablediff
 import printf
 import unicode
 
-Report<K: Shown + Copy> is Shown {
+Report<K: Shown + Copy + Owned> is Shown {
   fn text(self) -> Text {
     sections = [
       if @is_intact() { "The data is intact." } else { "The data differs." },
@@ -35,7 +35,7 @@ fn counts_table(left: Counts, right: Counts) -> Text {
   )
 }
 
-fn columns_table<K>(columns: [ColumnSummary<K>]) -> Text {
+fn columns_table<K: Owned>(columns: [ColumnSummary<K>]) -> Text {
   if columns.is_empty() { return "" }
   table_of(
     ["column", "changed", "tolerated"],
@@ -52,7 +52,7 @@ fn table_of(take heading: List<Text>, rows: [(Text, Size, Size)]) -> Text {
   unicode.format_table(lines, [:left, :right, :right]).trim_end()
 }
 
-fn combinations_section<K: Shown + Copy>(report: Report<K>) -> Text {
+fn combinations_section<K: Shown + Copy + Owned>(report: Report<K>) -> Text {
   var lines = List<Text>()
   for combination in report.combinations {
     lines.push("{combination.columns.join(" + ")}: {rows_phrase(combination.count)}")
@@ -73,7 +73,7 @@ fn combinations_section<K: Shown + Copy>(report: Report<K>) -> Text {
   section("Columns that changed together:", lines)
 }
 
-fn column_examples<K: Shown + Copy>(columns: [ColumnSummary<K>]) -> List<Text> {
+fn column_examples<K: Shown + Copy + Owned>(columns: [ColumnSummary<K>]) -> List<Text> {
   var lines = List<Text>()
   for at, column in columns {
     if not column.examples.is_empty() { lines.push("{column.name}: {rows_phrase(column.changed)}") }
@@ -108,7 +108,7 @@ fn section(heading: Str, lines: [Text]) -> Text {
 
 fn rows_phrase(count: Int) -> Text { count.with_noun("row", "rows") }
 
-fn change<K>(pair: Pair<K>, at: Int) -> Text {
+fn change<K: Owned>(pair: Pair<K>, at: Int) -> Text {
   "{cell_text(pair.left[at])} -> {cell_text(pair.right[at])}"
 }
 

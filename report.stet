@@ -3,7 +3,7 @@
 part of tablediff
 
 // Each list of examples is in the order of its keys.
-pub data Report<K> {
+pub data Report<K: Owned> {
   left: Counts,
   right: Counts,
   // One for each column, in the order that they were given.
@@ -31,7 +31,7 @@ pub data Counts {
 }
 
 // What became of one column, in the rows that were paired.
-pub data ColumnSummary<K> {
+pub data ColumnSummary<K: Owned> {
   name: Text,
   changed: Size = 0,
   // The cells weren't identical, but the column's rule allowed it.
@@ -42,7 +42,7 @@ pub data ColumnSummary<K> {
 
 // The pairs in which these columns changed, and no others did. The examples are the first few, or
 // later ones if it was rare at first among thousands of other combinations.
-pub data Combination<K> {
+pub data Combination<K: Owned> {
   columns: List<Text>,
   // Where those columns are in a row's cells.
   positions: List<Size>,
@@ -50,8 +50,12 @@ pub data Combination<K> {
   examples: List<Pair<K>>,
 }
 
-// The cells of two rows that were paired.
-pub data Pair<K> { key: K, left: List<Cell>, right: List<Cell> }
+// Two rows that were paired, read as `pair.key`, `pair.left` and `pair.right`. They may be an
+// example for every column at once, so the lists share them. Copies would take the square of a
+// table's width.
+pub type Pair<K: Owned> = Frozen<PairedRows<K>>
+
+pub data PairedRows<K> { key: K, left: List<Cell>, right: List<Cell> }
 
 // A key that's repeated in one source or both, and the rows that each has for it.
 pub data Duplicate<K> { key: K, left: Group<K>, right: Group<K> }

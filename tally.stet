@@ -10,7 +10,7 @@ type Tally<K: Owned> {
   combinations: CombinationTally<K>,
 }
 
-fn Tally.new<K: Owned + Ordered>(columns: [Column], options: Options) -> Tally<K> {
+fn Tally.new<K: Owned + Copy + Ordered>(columns: [Column], options: Options) -> Tally<K> {
   claim result.describes(columns, [], [], options)
 
   report = Report<K> {
@@ -57,7 +57,7 @@ fn Tally.add<K: Owned + Copy + Ordered>(
     @report.right.unmatched += 1
     offer(edit @report.unmatched_right_examples, right.first_rows[0], @options)
   } else {
-    @add_pair(Pair { key, left: only_cells(left), right: only_cells(right) })
+    @add_pair(Frozen.of(PairedRows { key, left: only_cells(left), right: only_cells(right) }))
   }
 }
 

@@ -1,4 +1,4 @@
-import tablediff { Column, Options, Pair }
+import tablediff { Column, Options, PairedRows }
 import ./helpers { exact_columns, row, rows }
 
 test "each column counts its own changes, and what its rule let pass" {
@@ -11,8 +11,13 @@ test "each column counts its own changes, and what its rule let pass" {
   expect report.columns.map(column => "{column.name} {column.changed} {column.tolerated}")
     == ["name 2 0", "city 0 2", "balance 1 2"]
   expect report.left.equal == 1 and report.left.changed == 2
-  expect report.columns[2].examples
-    == [Pair { key: 3, left: row("3 Cy Bern 1.00").cells, right: row("3 Si Bern 1.02").cells }]
+  expect report.columns[2].examples == [
+    Frozen.of(PairedRows {
+      key: 3,
+      left: row("3 Cy Bern 1.00").cells,
+      right: row("3 Si Bern 1.02").cells,
+    }),
+  ]
 }
 
 test "unmatched and duplicate rows count toward no column" {

@@ -3,7 +3,7 @@
 
 import tablediff {
   Cell, Column, ColumnSummary, Combination, Counts, Duplicate, Group, Options, OutOfOrder, Pair,
-  Report, Row,
+  PairedRows, Report, Row,
 }
 
 // There are few keys and values, so that they often coincide.
@@ -61,7 +61,7 @@ fn pairs_of(left: [Row<Int>], right: [Row<Int>]) -> List<Pair<Int>> {
   left.filter_map(row => {
     [other] = with_key(right, row.key) else return none
     if with_key(left, row.key).size > 1 { return none }
-    Pair { key: row.key, left: row.cells, right: other.cells }
+    Frozen.of(PairedRows { key: row.key, left: row.cells, right: other.cells })
   })
 }
 
