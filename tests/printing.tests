@@ -170,3 +170,32 @@ test "a refusal quotes a text key, so that its spaces show" {
   refusal = tablediff.OutOfOrder<Text> { side: :left, row_number: 2, key: "", previous_key: "a " }
   expect "{refusal}" == `key "" is out of order: it follows "a ", in row 2 of the left source`
 }
+
+// "É" and "È" become these when UTF-8 is read as Latin-1.
+test "garbled keys that differ are named differently" {
+  refusal = tablediff.OutOfOrder<Text> {
+    side: :left,
+    row_number: 2,
+    key: "Ã\u{88}",
+    previous_key: "Ã\u{89}",
+  }
+
+  expect "{refusal}".starts_with(`key "Ã\u{88}" is out of order: it follows "Ã\u{89}"`)
+}
+
+test "a change shows, even in a character that can't be seen" {
+  (after, printed) = each(
+    ("a\u{a0}b", `"a\u{a0}b"`),
+    ("\u{feff}a b", `"\u{feff}a b"`),
+    ("a b\u{200b}", `"a b\u{200b}"`),
+    ("a b\u{9d}", `"a b\u{9d}"`),
+  )
+
+  report = tablediff.compare_lists(
+    exact_columns(["name"]),
+    [Row<Int> { key: 1, cells: ["a b"] }],
+    [Row<Int> { key: 1, cells: [some(after)] }],
+  )
+
+  expect "{report}".lines().last() == "    key 1: \"a b\" -> {printed}"
+}
