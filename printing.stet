@@ -122,5 +122,19 @@ fn cell_text(cell: Cell) -> Text {
 // space, and keeps a cell from being taken for a null or from sending commands to a terminal.
 fn literal<T: Shown + Copy>(value: T) -> Text {
   in_brackets = "{[value]}"
-  printf.replace_control_chars(in_brackets[1..in_brackets.size - 1])
+  escape_invisible(in_brackets[1..in_brackets.size - 1])
+}
+
+// A move often damages just such a character, so it has to be told from others, and from nothing.
+fn escape_invisible(text: Str) -> Text {
+  var escaped = ""
+  for c in text.chars {
+    if unicode.is_printable(c) and not unicode.is_default_ignorable(c) {
+      escaped.push_char(c)
+    } else {
+      escaped.add("\\u\{{Int(c).hex(1)}\}")
+    }
+  }
+
+  escaped
 }
