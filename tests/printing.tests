@@ -199,3 +199,8 @@ test "a change shows, even in a character that can't be seen" {
 
   expect "{report}".lines().last() == "    key 1: \"a b\" -> {printed}"
 }
+
+test "a key that's one ASCII character can be printed" {
+  report = tablediff.compare_lists([], [Row<Ascii> { key: 'A', cells: [] }], [])
+  expect "{report}".ends_with("Only on the left:\n  key 65:")
+}
