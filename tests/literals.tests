@@ -1,6 +1,7 @@
 // A key or a cell has to be printed so that a person can tell just what it was.
 
 import tablediff { Column, OutOfOrder, Row, WrongWidth }
+import time { Date }
 import unicode
 
 // Reads the quoted text after a label, as a person would. So it misses what takes up no room, and
@@ -83,4 +84,42 @@ test "what can be seen is printed as it is, in any script" {
   key: Text = each("Zoë O'Neil", "οδός", "東京", "हिन्दी", "القاهرة", "€5 🙂")
   refusal = WrongWidth { side: :left, row_number: 1, key, cell_count: 1, column_count: 2 }
   expect "{refusal}".starts_with("key \"{key}\" has")
+}
+
+fn expect_named<K: Ordered + Key + Copy + Owned + Shown>(key: K) {
+  report = tablediff.compare_lists([], [Row { key, cells: [] }], [])
+  expect "{report}".ends_with("\n  key {key}:")
+}
+
+type Grade = Ascii where 'A' <= it <= 'F'
+type AccountId = distinct Int
+type Usd = Decimal(2)
+
+data Version { major: Int, tag: Text }
+
+Version is Ordered
+
+test "a number of any type is named as it prints" (
+  byte: u8,
+  ascii: Ascii,
+  grade: Grade,
+  wide: i128,
+  account: AccountId,
+  price: Usd,
+) {
+  expect_named(byte)
+  expect_named<Ascii>(ascii)
+  expect_named<Grade>(grade)
+  expect_named(wide)
+  expect_named(account)
+  expect_named(price)
+}
+
+test "so is any other key that isn't text" (flag: Bool, moment: Moment, path: List<Int>) {
+  expect_named(flag)
+  expect_named(moment)
+  expect_named(path)
+  expect_named((flag, path))
+  expect_named(Date.parse("2027-01-06") else panic("that's a date"))
+  expect_named(Version { major: 2, tag: "beta" })
 }
