@@ -118,11 +118,11 @@ fn cell_text(cell: Cell) -> Text {
   if cell is some(text) { literal(text) } else { "null" }
 }
 
-// Prints a value as it would be inside a list, where text is quoted and escaped. That shows a stray
-// space, and keeps a cell from being taken for a null or from sending commands to a terminal.
+// Prints a value as it would be inside a tuple, where text is quoted and escaped. That shows a
+// stray space, and keeps a cell from being taken for a null or from sending commands to a terminal.
 fn literal<T: Shown + Copy>(value: T) -> Text {
-  in_brackets = "{[value]}"
-  escape_invisible(in_brackets[1..in_brackets.size - 1])
+  in_tuple = "{(0, value)}"  // A list won't do, since a list of Ascii prints as bare text.
+  escape_invisible(in_tuple["(0, ".size..in_tuple.size - 1])
 }
 
 // A move often damages just such a character, so it has to be told from others, and from nothing.
