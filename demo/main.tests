@@ -36,3 +36,8 @@ test "a phone number may be punctuated differently, but not lost" {
   expect same_digits("555-0101", "5550101")
   expect not same_digits("555-0101", "5550102") and not same_digits("ask Ann", "")
 }
+
+test "two exports that failed aren't called intact" {
+  contents = each("", "ERROR: permission denied for table customers\n")
+  expect compare_exports(contents, contents) fails BadExport { file: "before.csv", .. }
+}
