@@ -41,3 +41,22 @@ test "two exports that failed aren't called intact" {
   contents = each("", "ERROR: permission denied for table customers\n")
   expect compare_exports(contents, contents) fails BadExport { file: "before.csv", .. }
 }
+
+test "there's a report exactly when a file has every column, however many rows it has" {
+  names = header.trim().split(',').list()
+  for subset in 0..1 << names.size {
+    present = List.filled_by(names.size, at => at).filter(at => (subset >> at) & 1 == 1)
+    heading = present.map(at => names[at]).join(",") + "\n"
+    row = present.map(_ => "1").join(",") + "\n"
+    for row_count in 0..3 {
+      contents = heading + row.repeat(row_count)
+      expect is_compared(contents, header) == (present.size == names.size)
+      expect is_compared(header, contents) == (present.size == names.size)
+    }
+  }
+}
+
+fn is_compared(before: [u8], after: [u8]) -> Bool {
+  _ = compare_exports(before, after) catch BadExport(_) { return false }
+  true
+}
