@@ -50,9 +50,16 @@ fn Export.next_row(edit self, columns: [Column]) -> Row<Int>? {
     match outcome {
       :row => return @current_row(columns)
       :invalid(reason) => fail @problem("{reason.message()}")
-      :need_input => if not has_line { return none }
+      :need_input => if not has_line { break }
     }
   }
+
+  // An export that failed may be empty, or hold only a message. That isn't a table with no rows.
+  for name in ["id"] + columns.map(column => column.name) {
+    if not @rows.names.has(name) { fail @missing(name) }
+  }
+
+  none
 }
 
 // Cells are found by name, so the two files may have their columns in different orders.
@@ -64,8 +71,10 @@ fn Export.current_row(self, columns: [Column]) -> Row<Int> {
   }
 }
 
-fn Export.cell(self, name: Str) -> Text {
-  @rows.get(name) else fail @problem("there's no column called {name}")
+fn Export.cell(self, name: Str) -> Text { @rows.get(name) else fail @missing(name) }
+
+fn Export.missing(self, name: Str) -> BadExport {
+  BadExport { file: "{@path}", line: 1, problem: "there's no column called {name}" }
 }
 
 fn Export.problem(self, problem: Text) -> BadExport {
