@@ -52,6 +52,8 @@ pub fn Column.within_fraction(take name: Text, fraction: Tolerance) -> Column {
 
 // `matches` is given the left and the right cell whenever they aren't identical.
 pub fn Column.custom(take name: Text, take matches: fn(Cell, Cell) -> Bool) -> Column {
+  claim result.name == old name and identical(result.rule, :custom(old matches))
+
   Column { name, rule: :custom(matches) }
 }
 
@@ -60,6 +62,10 @@ pub fn Column.matches(self, left: Cell, right: Cell) -> Bool {
   claim if left == right { result }
   claim if @rule is :exact { result == (left == right) }
   claim if @rule is not :custom(_) and (left is none) != (right is none) { not result }
+
+  claim if @rule is :case_blind and left is some(a) and right is some(b) {
+    result == fold_alike(a, b)
+  }
 
   // Under a tolerance, cells that aren't identical only match if both are numbers, and are near.
   claim if @rule is :within(limit) and left != right {
@@ -95,8 +101,31 @@ pub fn Column.matches(self, left: Cell, right: Cell) -> Bool {
 }
 
 fn differ_only_in_case(a: Str, b: Str) -> Bool {
-  if a.is_ascii() and b.is_ascii() { return a.equals_no_case_ascii(b) }
+  claim result == fold_alike(a, b)
+
+  if a.is_ascii() and b.is_ascii() {
+    proof folding_lowers_ascii(a.bytes)
+    proof folding_lowers_ascii(b.bytes)
+    return a.equals_no_case_ascii(b)
+  }
+
   unicode.fold_full(a) == unicode.fold_full(b)
+}
+
+spec fn fold_alike(a: Str, b: Str) -> Bool {
+  unicode.fold_full_spec(utf8_chars(a)) == unicode.fold_full_spec(utf8_chars(b))
+}
+
+proof fn folding_lowers_ascii(text: [u8]) {
+  require every byte in text { byte < 128 }
+  claim unicode.fold_full_spec(utf8_chars(text)) == text.lower_ascii()
+
+  if text.size > 0 {
+    folding_lowers_ascii(text[1..])
+    prove utf8_chars(text) == [Int(text[0])] + utf8_chars(text[1..])
+    prove unicode.fold_full_spec([Int(text[0])]) == [text[0].lower_ascii()] by { cases text[0] }
+    prove text.lower_ascii() == [text[0].lower_ascii()] + text[1..].lower_ascii()
+  }
 }
 
 fn as_numbers(left: Cell, right: Cell) -> (Number, Number)? {

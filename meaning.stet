@@ -34,21 +34,24 @@ spec fn Report.is_true_of<K: Owned + Copy + Ordered>(
     and @combination_count == number_of_combinations(changes)
 }
 
-// The row that it names, in this source, has a lower key than the one before it.
+// The row that it names is the first in this source to have a lower key than the one before it.
 spec fn OutOfOrder.is_true_of<K: Owned + Ordered>(self, rows: [Row<K>]) -> Bool {
   2 <= @row_number <= rows.size
     and @key == rows[@row_number - 1].key
     and @previous_key == rows[@row_number - 2].key
     and @key < @previous_key
+    and is_ascending(rows[..@row_number - 1])
 }
 
-// The row that it names, in this source, has that many cells, and not one for each column.
+// The row that it names has that many cells, and is the first in this source not to have one for
+// each column.
 spec fn WrongWidth.is_true_of<K: Owned + Ordered>(self, columns: [Column], rows: [Row<K>]) -> Bool {
   1 <= @row_number <= rows.size
     and @key == rows[@row_number - 1].key
     and @cell_count == rows[@row_number - 1].cells.size
     and @column_count == columns.size
     and @cell_count != @column_count
+    and have_width(columns.size, rows[..@row_number - 1])
 }
 
 spec fn rows_with<K: Owned + Ordered>(key: K, rows: [Row<K>]) -> [Row<K>] {

@@ -66,6 +66,7 @@ type Cursor<K: Owned> {
 spec fn Cursor.is_sound<K: Owned + Ordered>(self) -> Bool {
   @rows_read == @given.size
     and is_ascending(@given)
+    and have_width(@column_count, @given)
     and @has_ended == (@head is none)
     and if @head is some(row) {
       identical(@given, @taken + [row]) and row.cells.size == @column_count
@@ -85,17 +86,22 @@ spec fn is_ascending<K: Owned + Ordered>(rows: [Row<K>]) -> Bool {
   every at in 1..rows.size { rows[at - 1].key <= rows[at].key }
 }
 
-// The refusal names the last row that was read, which really is out of order.
+spec fn have_width<K: Owned>(width: Size, rows: [Row<K>]) -> Bool {
+  every row in rows { row.cells.size == width }
+}
+
+// The refusal names the last row that was read, which is the first that's out of order.
 spec fn Cursor.stopped_at_disorder<K: Owned + Ordered>(self, refusal: OutOfOrder<K>) -> Bool {
   refusal.side == @side
     and 2 <= refusal.row_number == @given.size
     and refusal.key == @given[@given.size - 1].key
     and refusal.previous_key == @given[@given.size - 2].key
     and refusal.key < refusal.previous_key
+    and is_ascending(@given[..@given.size - 1])
 }
 
-// The refusal names the last row that was read, which really has the wrong width, and gives both
-// widths.
+// The refusal names the last row that was read, which is the first of the wrong width, and gives
+// both widths.
 spec fn Cursor.stopped_at_width<K: Owned + Ordered>(self, refusal: WrongWidth<K>) -> Bool {
   refusal.side == @side
     and 1 <= refusal.row_number == @given.size
@@ -103,6 +109,7 @@ spec fn Cursor.stopped_at_width<K: Owned + Ordered>(self, refusal: WrongWidth<K>
     and refusal.cell_count == @given[@given.size - 1].cells.size
     and refusal.column_count == @column_count
     and refusal.cell_count != refusal.column_count
+    and have_width(@column_count, @given[..@given.size - 1])
 }
 
 // Takes the rows at the cursor that have this key, of which there may be none.

@@ -40,6 +40,9 @@ pub fn compare<K: Ordered + Key + Copy + Owned, E>(
     every rights: List<Row<K>> {
       if source_holds(:left, lefts) and source_holds(:right, rights) {
         (if succeeds { is_ascending(lefts) and is_ascending(rights) })
+          and (if succeeds {
+            have_width(columns.size, lefts) and have_width(columns.size, rights)
+          })
           and (if succeeds { result.is_true_of(columns, lefts, rights, options) })
           and (if succeeds and result.is_intact() { is_faithful_copy(columns, lefts, rights) })
           and (if succeeds { result.shows_real_changes(lefts, rights) })
@@ -63,8 +66,12 @@ pub fn compare_lists<K: Ordered + Key + Copy + Owned>(
   right: [Row<K>],
   options: Options = Options {},
 ) -> Report<K> fails OutOfOrder<K> | WrongWidth<K> {
-  // There's only a report on sorted rows, and all that it says is true.
+  // There's only a report on sorted rows of the right width, and all that it says is true.
   claim if succeeds { is_ascending(left) and is_ascending(right) }
+  claim if succeeds {
+    have_width(columns.size, left) and have_width(columns.size, right)
+  }
+
   claim if succeeds { result.is_true_of(columns, left, right, options) }
 
   // The harm that must never happen: being told that all is well when it isn't, or being sent after
@@ -113,6 +120,10 @@ fn walk<K: Ordered + Copy + Owned, E>(
   // There's only a report if both sources were read to their ends, and were in order.
   claim if succeeds { left.has_ended and right.has_ended }
   claim if succeeds { is_ascending(left.given) and is_ascending(right.given) }
+  claim if succeeds {
+    have_width(columns.size, left.given) and have_width(columns.size, right.given)
+  }
+
   claim if succeeds { result.is_true_of(columns, left.given, right.given, options) }
   claim if succeeds and result.is_intact() { is_faithful_copy(columns, left.given, right.given) }
   claim if succeeds { result.shows_real_changes(left.given, right.given) } by {
