@@ -20,6 +20,10 @@ test "dropping examples changes no count or rank, and leaves some for all that a
   for rank, combination in listed {
     expect combination.count == changes.count(it => it == expected[rank])
     expect 1 <= combination.examples.size <= 3
+
+    // Each is shown once, in the order of its key.
+    keys = combination.examples.map(pair => pair.key)
+    expect keys == Set.of(keys).keys().sorted()
     expect combination.examples.all(pair => changes[pair.key] == expected[rank])
   }
 }

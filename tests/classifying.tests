@@ -159,3 +159,48 @@ test "a source that fails isn't taken to have ended" {
     () => some(next_counted(edit right_calls, 3) else fail ConnectionLost {}),
   ) fails ConnectionLost {}
 }
+
+type Fault = lost | out_of_order | wrong_width
+
+// Like `next_counted`, but one call goes wrong, if `faulty_call` isn't 0.
+type FaultySource { size: Int, fault: Fault, faulty_call: Int = 0, calls: Int = 0 }
+
+fn FaultySource.next(edit self) -> Row<Int>? {
+  next = next_counted(edit @calls, @size)
+  Watcher.saw_call(@calls == @faulty_call)
+  if @calls != @faulty_call { return next }
+
+  match @fault {
+    :lost => fail ConnectionLost {}
+    :out_of_order => row("0")
+    :wrong_width => row("{@calls} extra")
+  }
+}
+
+// Its calls are those of both sources, in the order that they were made.
+port Watcher {
+  saw_call(is_faulty: Bool)
+}
+
+test "a fault anywhere in either source is passed on, and nothing is read after it" {
+  fault = each(Fault.all)
+  faulty_call = each(1..=4)
+  if fault == :out_of_order and faulty_call == 1 { return }  // A first row follows nothing.
+
+  var left = FaultySource { size: 3, fault, faulty_call }
+  var right = FaultySource { size: each(0, 2, 5), fault }
+  if each(false, true) { swap(edit left, edit right) }
+
+  _ = tablediff.compare([], () => left.next(), () => right.next()) catch e {
+    expect fault == match e {
+      ConnectionLost(_) => Fault.lost
+      OutOfOrder(_) => Fault.out_of_order
+      WrongWidth(_) => Fault.wrong_width
+    }
+
+    expect Watcher.saw_call.calls.last() is some(call) and call.args.is_faulty
+    return
+  }
+
+  panic("there was a report")
+}
