@@ -120,12 +120,7 @@ proof fn folding_lowers_ascii(text: [u8]) {
   require every byte in text { byte < 128 }
   claim unicode.fold_full_spec(utf8_chars(text)) == text.lower_ascii()
 
-  if text.size > 0 {
-    folding_lowers_ascii(text[1..])
-    prove utf8_chars(text) == [Int(text[0])] + utf8_chars(text[1..])
-    prove unicode.fold_full_spec([Int(text[0])]) == [text[0].lower_ascii()] by { cases text[0] }
-    prove text.lower_ascii() == [text[0].lower_ascii()] + text[1..].lower_ascii()
-  }
+  if text.size > 0 { folding_lowers_ascii(text[1..]) }
 }
 
 fn as_numbers(left: Cell, right: Cell) -> (Number, Number)? {
