@@ -6,6 +6,13 @@
   was sorted by some other collation is refused as out of order.
 - A key may be repeated in one source, and appear once in the other. That single row counts as a
   duplicate too, since pairing it would be a guess and calling it unmatched would be false.
+- The spec sets no limit on memory. If nearly every row has its own combination, exact counts take
+  memory for each row, and so break rule 7. Examples are whole rows, however large. README.md has the
+  figures. The alternatives are approximate counts, a limit that stops the comparison, and examples
+  that hold only their changed cells.
+- The spec doesn't say how a report is printed. The list of duplicate keys doesn't say when it's cut
+  short, though the table counts all their rows. Letters that only look alike, such as é and an e
+  with a combining accent, are printed as they are. Escaping those would make some scripts unreadable.
 
 ## Rules that must always hold
 1. Every row of both sources is counted exactly once: as equal, changed, unmatched or sharing a
@@ -18,7 +25,7 @@
    invents one.
 6. The counts for columns and combinations are exact, the combinations shown are the commonest, and
    each example is a real row that belongs where it's shown.
-7. Each source is read once, and doesn't have to fit in memory.
+7. Each source is read once, and doesn't have to fit in memory (but see the open question).
 
 ## Other rules
 - A number is an optional sign, ASCII digits with an optional point, and an optional exponent that
@@ -34,3 +41,6 @@
 - Two empty sources are intact. Sources with a duplicate key never are, even if they're identical.
 - With no columns, only the keys are compared. Column names are only labels, and may be repeated.
 - If both sources have a fault, the first one that the walk reaches is named.
+- In a printed key or cell, a character that can't be seen is an escape, such as `\u{a0}`.
+- The demo refuses a file whose header lacks one of its columns, even an empty file. It ignores any
+  other columns.

@@ -83,11 +83,17 @@ defaults of 3 and 10. [report.stet](report.stet) has every field.
 
 There's no partial report. The call fails with `OutOfOrder` if a key is less than the one before it,
 or with `WrongWidth` if a row has too many or too few cells. Both name the source, the row and the
-key. A failure of your own source is passed on.
+key. A failure of your own source is passed on. Stet doesn't let one function pass on these failures
+for two types of key, so if you compare such tables side by side, catch them.
 
-Two million pairs of three-column rows take about a second, and under 1 MB. Memory doesn't grow with
-the rows, but does with the number of different combinations, since each is counted exactly: half a
-million of them take about 75 MB.
+## Memory
+Two million pairs of three-column rows take about a second, and under 1 MB. Memory grows with the
+number of different combinations, so it only grows with the rows if their changes are scattered.
+- Each combination is counted exactly, in about 60 bytes, and 10 more for each of its columns. Half a
+  million take 75 MB if they have 9 columns each, and 500 MB if they have 100.
+- An example holds whole rows, once however many lists show it. During a comparison, up to about 2,000
+  combinations keep theirs, in case they become common. With rows of 100 KB, that can be 1.2 GB. A
+  lower `max_examples` takes less.
 
 ## What's proved
 These hold for both `compare` and `compare_lists`, whatever rows the sources have.
@@ -109,14 +115,16 @@ These hold for both `compare` and `compare_lists`, whatever rows the sources hav
 - The examples of each column, of unmatched rows and of duplicate keys are exactly the first few.
 
 **Reading and refusing**
-- There's only a report if both sources were read to their ends, and were in order.
+- There's only a report if both sources were read to their ends, were in order, and had one cell for
+  each column in every row.
 - `compare` never calls a source that has ended.
-- `OutOfOrder` and `WrongWidth` name a row that's at fault, and each of their fields is right. So
-  sorted rows of the right width are never refused.
+- `OutOfOrder` and `WrongWidth` name the first row of its source with that fault, and each of their
+  fields is right. So sorted rows of the right width are never refused.
 
-**Rules**, which are proved of `Column.matches`
+**Rules**, which are proved of `Column.matches` and the functions that make a column
 - Identical cells always match, an exact column accepts nothing else, and only a custom rule can match
   a null with a value. On other cells, a custom column gives its function's answer.
+- In a case-blind column, two texts match exactly when Unicode's full case folding makes them equal.
 - A cell is read as a number exactly when it's spelled as one ([numeral.stet](numeral.stet)), and
   with exactly the value that's written.
 - Under either tolerance, cells that aren't identical match exactly when both are numbers, and are
@@ -127,15 +135,16 @@ These hold for both `compare` and `compare_lists`, whatever rows the sources hav
   Other keys run the same code, and can be added to [proved.stet](proved.stet).
 - They're about calls that end without a panic, and rely on the claims of Stet's own libraries.
 - For `compare`, a source is known by the calls of the one-line `ask_source`. That each of those makes
-  one call of the closure for its side is only tested.
+  one call of the closure for its side, and passes on its row or its failure, is only tested.
 
 ### Only tested
-- Case folding, and which decimal a float prints as.
+- Which decimal a float prints as.
 - Which of two equally common combinations comes first, and which of a combination's rows are its
   examples, each shown once.
-- The printed text, the default options, and that your source's own failure is passed on.
+- The printed text, the default options, and that neither source is read after a fault.
 - Memory. On Linux, [test/large.stet](test/large.stet) fails if millions of rows with few
-  combinations add over 1 MB, or half a million combinations add over 90 MB. No test checks speed.
+  combinations add over 1 MB, or half a million combinations add over 90 MB.
+  [test/wide.stet](test/wide.stet) fails if 2 MB of examples add over 16 MB. No test checks speed.
 
 Whole reports from both calls are also compared with a slow model, on generated rows and with a column
 of each kind.
