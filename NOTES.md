@@ -1,15 +1,6 @@
 # Notes
 
 ## Open questions
-- The spec doesn't say what a key or a cell is. Here a key is of any ordered type that the caller
-  chooses, and a cell is text or null. So the caller decides what "sorted" means, and a source that
-  was sorted by some other collation is refused as out of order.
-- A key may be repeated in one source, and appear once in the other. That single row counts as a
-  duplicate too, since pairing it would be a guess and calling it unmatched would be false.
-- The spec sets no limit on memory. If nearly every row has its own combination, exact counts take
-  memory for each row, and so break rule 7. Examples are whole rows, however large. README.md has the
-  figures. The alternatives are approximate counts, a limit that stops the comparison, and examples
-  that hold only their changed cells.
 - The spec doesn't say how a report is printed. The list of duplicate keys doesn't say when it's cut
   short, though the table counts all their rows. Letters that only look alike, such as é and an e
   with a combining accent, are printed as they are. Escaping those would make some scripts unreadable.
@@ -25,7 +16,9 @@
    invents one.
 6. The counts for columns and combinations are exact, the combinations shown are the commonest, and
    each example is a real row that belongs where it's shown.
-7. Each source is read once, and doesn't have to fit in memory (but see the open question).
+7. Each source is read once, and doesn't have to fit in memory. Memory may grow with the number of
+   different combinations and with the examples, as README.md says, and not otherwise with the number
+   of rows. Counts of combinations stay exact, with no limit, and examples stay whole rows.
 
 ## Other rules
 - A number is an optional sign, ASCII digits with an optional point, and an optional exponent that
