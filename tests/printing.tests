@@ -204,3 +204,61 @@ test "a key that's one ASCII character can be printed" {
   report = tablediff.compare_lists([], [Row<Ascii> { key: 'A', cells: [] }], [])
   expect "{report}".ends_with("Only on the left:\n  key 65:")
 }
+
+test "a change shows, even if it's only in how a letter is composed" {
+  (before, after, printed) = each(
+    ("Zo\u{eb} Jos\u{e9}", "Zo\u{eb} Jose\u{301}", `"Zoë José" -> "Zoë Jose\u{301}"`),
+    ("\u{d55c}", "\u{1112}\u{1161}\u{11ab}", `"한" -> "\u{1112}\u{1161}\u{11ab}"`),
+    ("\u{c5}", "\u{212b}", `"Å" -> "\u{212b}"`),
+    ("a\u{323}\u{302}", "a\u{302}\u{323}", `"a\u{323}\u{302}" -> "a\u{302}\u{323}"`),
+    ("\u{1ec7}", "\u{ea}\u{323}", `"ệ" -> "\u{ea}\u{323}"`),
+  )
+
+  report = tablediff.compare_lists(
+    exact_columns(["name"]),
+    [Row<Int> { key: 1, cells: [some(before)] }],
+    [Row<Int> { key: 1, cells: [some(after)] }],
+  )
+
+  expect report.left.changed == 1
+  expect "{report}".ends_with("""
+    Columns that changed together:
+      name: 1 row
+        key 1: name {printed}
+
+    Changes in each column:
+      name: 1 row
+        key 1: {printed}
+    """)
+}
+
+test "keys that differ only in how a letter is composed are named differently" {
+  composed = Row<Text> { key: "Jos\u{e9}", cells: [] }
+  decomposed = Row<Text> { key: "Jose\u{301}", cells: [] }
+  report = tablediff.compare_lists([], [composed], [decomposed])
+  expect "{report}".lines().last_items(5)
+    == ["Only on the left:", `  key "José":`, "", "Only on the right:", `  key "Jose\u{301}":`]
+
+  refusal = ("{tablediff.compare_lists([], [composed, decomposed], [])}") catch e { "{e}" }
+  expect refusal
+    == `key "Jose\u{301}" is out of order: it follows "José", in row 2 of the left source`
+}
+
+test "so are such keys of several parts" {
+  refusal = tablediff.OutOfOrder<(Int, Text)> {
+    side: :left,
+    row_number: 2,
+    key: (7, "Jose\u{301}"),
+    previous_key: (7, "Jos\u{e9}"),
+  }
+
+  expect "{refusal}".starts_with(`key (7, "Jose\u{301}") is out of order: it follows (7, "José"),`)
+}
+
+test "composed text has no escapes, even if it has combining marks" {
+  text: Text = each("नमस्ते", "น้ำ", "Vi\u{1ec7}t")
+  report =
+    tablediff.compare_lists(exact_columns(["name"]), [Row<Int> { key: 1, cells: [some(text)] }], [])
+
+  expect "{report}".ends_with("Only on the left:\n  key 1: \"{text}\"")
+}
