@@ -4,10 +4,10 @@ import tablediff { Column, OutOfOrder, Row, WrongWidth }
 import time { Date }
 import unicode
 
-// Reads the quoted text after a label, as a person would. So it misses what takes up no room, and
-// takes any blank for a space.
+// Reads the quoted text after a label, as a person would. So it misses what takes up no room, takes
+// any blank for a space, and can't tell how a letter is composed.
 fn read_after(label: Str, printed: Str) -> Text {
-  (_, after_label) = printed.cut_text("{label}\"")
+  (_, after_label) = unicode.nfc(printed).cut_text("{label}\"")
   var rest = (after_label else panic("there's no {label}")).char_list().reversed(), text = ""
   loop {
     c = next(edit rest)
@@ -54,12 +54,22 @@ fn printed_disorder(key: Text, previous: Text) -> Text {
   "{refusal}"
 }
 
+// One copy of the row is unmatched, and two are duplicates.
+fn printed_copies(count: Size, key: Text, cell: Text) -> Text {
+  rows = List.filled(count, Row<Text> { key, cells: [none, some(cell)] })
+  "{tablediff.compare_lists([Column.exact("id"), Column.exact("name")], rows, [])}"
+}
+
 // The text goes in one place at a time, since it may itself contain a label.
 fn expect_readable(text: Text) {
   expect read_after("key ", printed_change(text, "")) == text
   expect read_after("null -> ", printed_change("", text)) == text
   expect read_after("key (", printed_disorder(text, "")) == text
   expect read_after("follows (", printed_disorder("", text)) == text
+  for count in 1..=2 {
+    expect read_after("key ", printed_copies(count, text, "")) == text
+    expect read_after("null, ", printed_copies(count, "", text)) == text
+  }
 
   width = WrongWidth { side: :left, row_number: 1, key: text, cell_count: 1, column_count: 2 }
   expect read_after("key ", "{width}") == text
@@ -78,6 +88,51 @@ test "so can each character of 16 bits" {
 
 test "so can text that looks like an escape, or has rarer characters" {
   expect_readable(each(`\u{a0}`, `\x00`, "\\\u{a0}", "\u{e0041}\u{1d173}\u{10ffff}"))
+}
+
+test "so can every character that has parts, whole or taken apart" {
+  var text = ""
+  for code in u32(0)..0x110000 {
+    c = Char.of(code) else continue
+    parts = unicode.nfd("{c}")
+    if parts != "{c}" { text.add("{c} {parts} ") }
+  }
+
+  expect_readable(text)
+}
+
+// Characters that combine, change places or join their neighbors, and some that quoting escapes.
+const pieces: List<Char> = (
+  "aen= \"\\\n\u{e}\u{ea}\u{301}\u{302}\u{323}\u{338}\u{344}\u{600}"
+    + "\u{915}\u{93c}\u{94d}\u{1112}\u{1161}\u{11ab}\u{200d}\u{212b}\u{d558}"
+).char_list()
+
+test "so can the parts of letters, in any order" (picks: [u8]) {
+  expect_readable(picks.map(pick => "{pieces[Int(pick) % pieces.size]}").join(""))
+}
+
+// Each is a whole letter, with how it's printed.
+const letters: List<(Text, Text)> = [
+  ("e", "e"),
+  ("\"", `\"`),
+  ("\u{a0}", `\u{a0}`),
+  ("\u{e9}", "é"),
+  ("e\u{301}", `e\u{301}`),
+  ("q\u{301}", "q\u{301}"),  // No one character stands for this, so it's already composed.
+  ("q\u{301}\u{323}", `q\u{301}\u{323}`),
+  ("\u{ea}\u{323}", `\u{ea}\u{323}`),
+  ("\u{915}\u{93c}", "\u{915}\u{93c}"),
+  ("\u{958}", `\u{958}`),  // Its composed form is the two characters above.
+  ("\u{d55c}", "한"),
+  ("\u{d558}\u{11ab}", `\u{d558}\u{11ab}`),
+  ("\u{2f800}", `\u{2f800}`),
+]
+
+test "a letter is printed the same way whatever is beside it" (picks: [u8]) {
+  chosen = picks.map(pick => letters[Int(pick) % letters.size])
+  text = chosen.map(letter => letter.0).join("")
+  printed = chosen.map(letter => letter.1).join("")
+  expect printed_change(text, text).lines().last() == "    key \"{printed}\": null -> \"{printed}\""
 }
 
 test "what can be seen is printed as it is, in any script" {
