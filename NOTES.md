@@ -2,8 +2,10 @@
 
 ## Open questions
 - The spec doesn't say how a report is printed. The list of duplicate keys doesn't say when it's cut
-  short, though the table counts all their rows. Letters that only look alike, such as é and an e
-  with a combining accent, are printed as they are. Escaping those would make some scripts unreadable.
+  short, though the table counts all their rows.
+- Should an accent that follows a control character be escaped? Alone it's in NFC, but in print it can
+  merge with that character's escape, so that a newline and U+0301 would read `\ń`. Letters are
+  taken as a reader sees them in print, so that one is `\n\u{301}`.
 
 ## Rules that must always hold
 1. Every row of both sources is counted exactly once: as equal, changed, unmatched or sharing a
@@ -19,6 +21,8 @@
 7. Each source is read once, and doesn't have to fit in memory. Memory may grow with the number of
    different combinations and with the examples, as README.md says, and not otherwise with the number
    of rows. Counts of combinations stay exact, with no limit, and examples stay whole rows.
+8. Two keys or cells that differ only in how their letters are composed never look the same in print,
+   and I can always work out the exact text from what's printed.
 
 ## Other rules
 - A number is an optional sign, ASCII digits with an optional point, and an optional exponent that
@@ -34,6 +38,5 @@
 - Two empty sources are intact. Sources with a duplicate key never are, even if they're identical.
 - With no columns, only the keys are compared. Column names are only labels, and may be repeated.
 - If both sources have a fault, the first one that the walk reaches is named.
-- In a printed key or cell, a character that can't be seen is an escape, such as `\u{a0}`.
 - The demo refuses a file whose header lacks one of its columns, even an empty file. It ignores any
   other columns.

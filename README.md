@@ -86,6 +86,16 @@ or with `WrongWidth` if a row has too many or too few cells. Both name the sourc
 key. A failure of your own source is passed on. Stet doesn't let one function pass on these failures
 for two types of key, so if you compare such tables side by side, catch them.
 
+### Keys and cells in print
+In a report or a refusal, text is quoted, and what you couldn't otherwise see is an escape.
+- A character that can't be seen is one, such as `\u{a0}` for a no-break space.
+- If a letter with its accents (a grapheme) isn't in Unicode's composed form (NFC), each of its
+  characters outside ASCII is one, as in `"Zoë José" -> "Zoë Jose\u{301}"`. Other letters print as they
+  are. Nothing is normalized for comparing or ordering.
+
+Different letters that merely resemble each other, such as a Latin a and a Cyrillic а, print as they
+are, so a change from one to the other can still look like no change.
+
 ## Memory
 Two million pairs of three-column rows take about a second, and under 1 MB. Memory grows with the
 number of different combinations, so it only grows with the rows if their changes are scattered.

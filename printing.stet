@@ -122,19 +122,27 @@ fn cell_text(cell: Cell) -> Text {
 // stray space, and keeps a cell from being taken for a null or from sending commands to a terminal.
 fn literal<T: Shown + Copy>(value: T) -> Text {
   in_tuple = "{(0, value)}"  // A list won't do, since a list of Ascii prints as bare text.
-  escape_invisible(in_tuple["(0, ".size..in_tuple.size - 1])
+  escape_unclear(in_tuple["(0, ".size..in_tuple.size - 1])
 }
 
-// A move often damages just such a character, so it has to be told from others, and from nothing.
-fn escape_invisible(text: Str) -> Text {
+// Escapes what a reader would miss or take for something else, since a move often damages just
+// that. A letter that isn't in its composed form (NFC) looks the same as the one that is.
+fn escape_unclear(text: Str) -> Text {
   var escaped = ""
-  for c in text.chars {
-    if unicode.is_printable(c) and not unicode.is_default_ignorable(c) {
-      escaped.push_char(c)
-    } else {
-      escaped.add("\\u\{{Int(c).hex(1)}\}")
+  for letter in unicode.graphemes(text) {
+    is_composed = letter.is_ascii() or unicode.nfc(letter) == letter
+    for c in letter.chars {
+      if is_visible(c) and (is_composed or Int(c) < 0x80) {
+        escaped.push_char(c)
+      } else {
+        escaped.add("\\u\{{Int(c).hex(1)}\}")
+      }
     }
   }
 
   escaped
+}
+
+fn is_visible(c: Char) -> Bool {
+  unicode.is_printable(c) and not unicode.is_default_ignorable(c)
 }

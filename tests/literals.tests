@@ -135,6 +135,29 @@ test "a letter is printed the same way whatever is beside it" (picks: [u8]) {
   expect printed_change(text, text).lines().last() == "    key \"{printed}\": null -> \"{printed}\""
 }
 
+test "an accent never merges with the escape before it" {
+  expect printed_change("", "\n\u{301}").ends_with(`"\n\u{301}"`)
+  expect printed_change("", "\u{e}\u{301}").ends_with(`"\x0e\u{301}"`)
+}
+
+// This prints without quotes, so its backslash doesn't begin an escape.
+data Login { name: Text }
+
+Login is Shown {
+  fn text(self) -> Text { "CORP\\{@name}" }
+}
+
+test "letters are escaped in a key that prints itself, too" {
+  refusal = OutOfOrder {
+    side: :left,
+    row_number: 2,
+    key: Login { name: "n\u{303}u" },
+    previous_key: Login { name: "\u{f1}u" },
+  }
+
+  expect "{refusal}".starts_with(`key CORP\n\u{303}u is out of order: it follows CORP\ñu,`)
+}
+
 test "what can be seen is printed as it is, in any script" {
   key: Text = each("Zoë O'Neil", "οδός", "東京", "हिन्दी", "القاهرة", "€5 🙂")
   refusal = WrongWidth { side: :left, row_number: 1, key, cell_count: 1, column_count: 2 }
