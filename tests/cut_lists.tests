@@ -1,0 +1,62 @@
+// A list that's cut short has to say so, or it would be taken for all that needs repair.
+
+import tablediff { Options, Report, Row }
+import ./helpers { exact_columns }
+
+fn rows_of(keys: [Int]) -> List<Row<Int>> { keys.sorted().map(key => Row { key, cells: ["a"] }) }
+
+fn report_on(left: [Int], right: [Int], options: Options = Options {}) -> Report<Int> {
+  tablediff.compare_lists(exact_columns(["name"]), rows_of(left), rows_of(right), options)
+}
+
+// The lines under a heading, of which there are none if the section is left out.
+fn section(heading: Str, report: Report<Int>) -> List<Text> {
+  for text in "{report}".split_text("\n\n") {
+    if text.starts_with(heading) { return text.lines()[1..].map(line => copy line) }
+  }
+
+  []
+}
+
+const five_keys: List<Int> = [1, 2, 3, 4, 5]
+
+test "the list of duplicate keys says how many it leaves out" {
+  expect section("Duplicate keys:", report_on(five_keys, five_keys + five_keys)) == [
+    "  key 1: 1 row on the left, 2 on the right",
+    `    left:  "a"`,
+    `    right: "a"`,
+    `    right: "a"`,
+    "  key 2: 1 row on the left, 2 on the right",
+    `    left:  "a"`,
+    `    right: "a"`,
+    `    right: "a"`,
+    "  key 3: 1 row on the left, 2 on the right",
+    `    left:  "a"`,
+    `    right: "a"`,
+    `    right: "a"`,
+    "  and 2 more keys",
+  ]
+}
+
+test "it only says so if some keys are listed and others aren't" {
+  (max_examples, last_line) = each(
+    (0, "name          0          0"),
+    (3, "  and 2 more keys"),
+    (4, "  and 1 more key"),
+    (5, `    right: "a"`),
+  )
+
+  report = report_on(five_keys, five_keys + five_keys, Options { max_examples })
+  expect "{report}".lines().last() == last_line
+}
+
+test "a key counts once, even if it's repeated in both sources" {
+  report = report_on([1, 1, 1, 2, 2, 3], [1, 1, 3])
+  expect report.left.duplicate == 5 and report.right.duplicate == 2
+  expect not "{report}".contains("more")
+}
+
+test "thousands of keys have commas" {
+  keys = List.filled_by(1503, at => at + 1)
+  expect "{report_on([], keys + keys)}".ends_with("\n  and 1,500 more keys")
+}
