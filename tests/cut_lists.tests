@@ -60,3 +60,31 @@ test "thousands of keys have commas" {
   keys = List.filled_by(1503, at => at + 1)
   expect "{report_on([], keys + keys)}".ends_with("\n  and 1,500 more keys")
 }
+
+// How many keys a reader would take there to be: those that are listed, and any "more".
+fn apparent_count(heading: Str, report: Report<Int>) -> Int {
+  section(heading, report).sum(line => match line.words().list() {
+    ["key", ..] => 1
+    ["and", count, "more", ..] => count.replace(",", "").to_int() else panic("not a count: {count}")
+    else => 0
+  })
+}
+
+type Copies = Int where 0 <= it <= 3
+type Limit = Int where 1 <= it <= 5
+
+test "in every list of keys, those that are listed and the rest add up to all that there are" (
+  copies: [(Copies, Copies)],
+  max_examples: Limit,
+) {
+  var left = List<Int>(), right = List<Int>()
+  for key, (on_left, on_right) in copies {
+    left.grow_by(on_left, key)
+    right.grow_by(on_right, key)
+  }
+
+  report = report_on(left, right, Options { max_examples })
+  expect apparent_count("Only on the left:", report) == copies.count(it => it.0 == 1 and it.1 == 0)
+  expect apparent_count("Only on the right:", report) == copies.count(it => it.0 == 0 and it.1 == 1)
+  expect apparent_count("Duplicate keys:", report) == copies.count(it => it.0 > 1 or it.1 > 1)
+}
