@@ -1,8 +1,6 @@
 # Notes
 
 ## Open questions
-- The spec doesn't say how a report is printed. The list of duplicate keys doesn't say when it's cut
-  short, though the table counts all their rows.
 - Should an accent that follows a control character be escaped? Alone it's in NFC, but in print it can
   merge with that character's escape, so that a newline and U+0301 would read `\ń`. Letters are
   taken as a reader sees them in print, so that one is `\n\u{301}`.
@@ -23,6 +21,7 @@
    of rows. Counts of combinations stay exact, with no limit, and examples stay whole rows.
 8. Two keys or cells that differ only in how their letters are composed never look the same in print,
    and I can always work out the exact text from what's printed.
+9. The number of duplicate keys is exact, and those that are listed and the "more" add up to it.
 
 ## Other rules
 - A number is an optional sign, ASCII digits with an optional point, and an optional exponent that
@@ -38,5 +37,7 @@
 - Two empty sources are intact. Sources with a duplicate key never are, even if they're identical.
 - With no columns, only the keys are compared. Column names are only labels, and may be repeated.
 - If both sources have a fault, the first one that the walk reaches is named.
+- A printed list of unmatched rows or duplicate keys that's cut short ends with how many are left out,
+  as in `and 2 more` or `and 1,500 more keys`. If none is listed, its section is left out.
 - The demo refuses a file whose header lacks one of its columns, even an empty file. It ignores any
   other columns.

@@ -76,6 +76,7 @@ ascend in that type's order. Text is ordered by its bytes, so in SQL sort it wit
 | `columns` | For each column, the cells that `changed`, those that its rule `tolerated`, and examples. |
 | `combinations` | The commonest sets of columns that changed together, with counts and examples. |
 | `unmatched_left_examples`, `unmatched_right_examples`, `duplicate_examples` | The first few of each. |
+| `duplicate_key_count` | How many different keys are duplicates, listed or not. One that's repeated in both sources counts once. |
 
 If a key is repeated in either source, all of its rows in both are duplicates, and none is compared.
 A last argument such as `tablediff.Options { max_examples: 5, max_combinations: 20 }` replaces the

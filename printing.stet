@@ -15,7 +15,7 @@ Report<K: Shown + Copy + Owned> is Shown {
       section("Changes in each column:", column_examples(@columns)),
       section("Only on the left:", unmatched_lines(@unmatched_left_examples, @left.unmatched)),
       section("Only on the right:", unmatched_lines(@unmatched_right_examples, @right.unmatched)),
-      section("Duplicate keys:", @duplicate_examples.flat_map(it => duplicate_lines(it))),
+      duplicates_section(@duplicate_examples, @duplicate_key_count),
     ]
 
     sections.filter(text => not text.is_empty()).join("\n\n")
@@ -87,6 +87,15 @@ fn unmatched_lines<K: Shown + Copy>(rows: [Row<K>], count: Size) -> List<Text> {
   var lines = rows.map(row => "key {literal(row.key)}: {cells_text(row.cells)}")
   if 0 < rows.size < count { lines.push("and {(count - rows.size).with_commas()} more") }
   lines
+}
+
+fn duplicates_section<K: Shown + Copy>(duplicates: [Duplicate<K>], key_count: Size) -> Text {
+  var lines = duplicates.flat_map(duplicate => duplicate_lines(duplicate))
+  if 0 < duplicates.size < key_count {
+    lines.push("and {(key_count - duplicates.size).with_noun("more key", "more keys")}")
+  }
+
+  section("Duplicate keys:", lines)
 }
 
 fn duplicate_lines<K: Shown + Copy>(duplicate: Duplicate<K>) -> List<Text> {

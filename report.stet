@@ -15,6 +15,8 @@ pub data Report<K: Owned> {
   unmatched_left_examples: List<Row<K>>,
   unmatched_right_examples: List<Row<K>>,
   duplicate_examples: List<Duplicate<K>>,
+  // How many different keys are repeated in one source or both, including those that aren't listed.
+  duplicate_key_count: Size,
 }
 
 // What became of one source's rows. Each is in exactly one of the last four counts.

@@ -22,6 +22,7 @@ fn Tally.new<K: Owned + Copy + Ordered>(columns: [Column], options: Options) -> 
     unmatched_left_examples: [],
     unmatched_right_examples: [],
     duplicate_examples: [],
+    duplicate_key_count: 0,
   }
 
   Tally { columns, options, report, combinations: CombinationTally { options } }
@@ -49,6 +50,7 @@ fn Tally.add<K: Owned + Copy + Ordered>(
   if left.count > 1 or right.count > 1 {
     @report.left.duplicate += left.count
     @report.right.duplicate += right.count
+    @report.duplicate_key_count += 1
     offer(edit @report.duplicate_examples, Duplicate { key, left, right }, @options)
   } else if right.count == 0 {
     @report.left.unmatched += 1

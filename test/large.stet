@@ -37,6 +37,7 @@ fn one_key_throughout() {
   )
 
   check(report.left.duplicate == 2_000_000 and report.right.duplicate == 1, "one repeated key")
+  check(report.duplicate_key_count == 1, "that it counts once")
 }
 
 // Every row is a finding, so each list of examples would grow if it had no limit. Of every three
@@ -62,6 +63,8 @@ fn every_key_repeated() {
   )
 
   check(report.left.duplicate == 500_000 and report.right.duplicate == 1_000_000, "repeated keys")
+  check(report.duplicate_key_count == 500_000, "how many there are")
+  check("{report}".ends_with("\n  and 499,997 more keys"), "how many aren't listed")
 }
 
 // Column n has changed if bit n of the pattern is set.

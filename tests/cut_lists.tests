@@ -48,10 +48,12 @@ test "it only says so if some keys are listed and others aren't" {
 
   report = report_on(five_keys, five_keys + five_keys, Options { max_examples })
   expect "{report}".lines().last() == last_line
+  expect report.duplicate_key_count == 5
 }
 
 test "a key counts once, even if it's repeated in both sources" {
   report = report_on([1, 1, 1, 2, 2, 3], [1, 1, 3])
+  expect report.duplicate_key_count == 2
   expect report.left.duplicate == 5 and report.right.duplicate == 2
   expect not "{report}".contains("more")
 }

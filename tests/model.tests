@@ -128,6 +128,7 @@ fn model(left: [Row<Int>], right: [Row<Int>], options: Options) -> Report<Int> {
       left: group_of(left, key, few),
       right: group_of(right, key, few),
     }),
+    duplicate_key_count: repeated_keys.size,
   }
 }
 
