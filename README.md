@@ -114,6 +114,8 @@ These hold for both `compare` and `compare_lists`, whatever rows the sources hav
 - Each source's four counts add up to its number of rows.
 - Each of those counts, and each column's `changed` and `tolerated`, is what you'd get by looking
   every row's key up in both sources. So two rows are only paired if no other row has their key.
+- `duplicate_key_count` is exactly the number of different keys that are repeated in either source.
+  `duplicate_examples` has that many, or `max_examples` if that's fewer.
 - `is_intact()` is true exactly when no row is changed, unmatched or a duplicate. The sources then
   line up row for row, with no key repeated, and every cell passes its column's rule.
 
@@ -152,7 +154,9 @@ These hold for both `compare` and `compare_lists`, whatever rows the sources hav
 - Which decimal a float prints as.
 - Which of two equally common combinations comes first, and which of a combination's rows are its
   examples, each shown once.
-- The printed text, the default options, and that neither source is read after a fault.
+- The printed text. That includes its escapes, that a key or a cell can be read back from it, and that
+  the keys in a list and its "more" add up.
+- The default options, and that neither source is read after a fault.
 - Memory. On Linux, [test/large.stet](test/large.stet) fails if millions of rows with few
   combinations add over 1 MB, or half a million combinations add over 90 MB.
   [test/wide.stet](test/wide.stet) fails if 2 MB of examples add over 16 MB. No test checks speed.

@@ -18,6 +18,7 @@ spec fn Tally.describes<K: Owned + Copy + Ordered>(
     and summarize_columns(@report.columns, columns, pairs, options)
     and @report.shows_unmatched(left, right, options)
     and show_duplicates(@report.duplicate_examples, left, right, options)
+    and @report.counts_duplicate_keys(left, right, options)
     and @combinations.options == options
     and @combinations.is_sound()
     and identical(@combinations.changes, changes_in(columns, pairs))
@@ -41,6 +42,7 @@ spec fn Tally.has_added<K: Owned + Copy + Ordered>(
     and have_added_duplicate(
       @report.duplicate_examples, before.report.duplicate_examples, key, left, right, @options,
     )
+    and @report.has_counted_key(before.report, left, right, @options)
     and @combinations.options == before.combinations.options
     and @combinations.is_sound()
     and identical(@combinations.changes, before.combinations.changes + changes_in(@columns, pairs))
@@ -80,6 +82,9 @@ proof fn tallies_new_key<K: Owned + Copy + Ordered>(
   show_new_duplicate(
     after.report.duplicate_examples, before.report.duplicate_examples, key, left, right, new_left,
     new_right, options,
+  )
+  counts_new_duplicate_key(
+    after.report, before.report, key, left, right, new_left, new_right, options,
   )
 }
 
@@ -282,4 +287,58 @@ proof fn copy_with_new_key<K: Owned + Ordered>(
   require every row in new_left { row.key == key and row.cells.size == columns.size }
   require every row in new_right { row.key == key and row.cells.size == columns.size }
   claim is_faithful_copy(columns, left + new_left, right + new_right)
+}
+
+// How the number of duplicate keys, and of those that are listed, grows with the rows of one key.
+spec fn Report.has_counted_key<K: Owned>(
+  self,
+  before: Report<K>,
+  left: [Row<K>],
+  right: [Row<K>],
+  options: Options,
+) -> Bool {
+  opaque
+
+  is_duplicate = left.size > 1 or right.size > 1
+  has_room = before.duplicate_examples.size < options.max_examples
+  @duplicate_key_count == before.duplicate_key_count + Int(is_duplicate)
+    and @duplicate_examples.size == before.duplicate_examples.size + Int(is_duplicate and has_room)
+}
+
+proof fn counts_new_duplicate_key<K: Owned + Ordered>(
+  after: Report<K>,
+  before: Report<K>,
+  key: K,
+  left: [Row<K>],
+  right: [Row<K>],
+  new_left: [Row<K>],
+  new_right: [Row<K>],
+  options: Options,
+) {
+  require none_has(key, left),
+    none_has(key, right),
+    all_have(key, new_left),
+    all_have(key, new_right)
+  require before.counts_duplicate_keys(left, right, options),
+    after.has_counted_key(before, new_left, new_right, options)
+
+  spec all_left = left + new_left
+  spec all_right = right + new_right
+  claim after.counts_duplicate_keys(all_left, all_right, options)
+
+  is_duplicate = new_left.size > 1 or new_right.size > 1
+  prove not is_repeated(key, left, right)
+  prove every other: K {
+    is_repeated(other, all_left, all_right)
+      == if other == key { is_duplicate } else { is_repeated(other, left, right) }
+  } by {
+    rows_with_new_key(other, key, left, new_left)
+    rows_with_new_key(other, key, right, new_right)
+  }
+
+  // So a list of the keys that were repeated only needs the new key, if that's repeated too.
+  prove every earlier: KeyList<K> {
+    list = KeyList<K> { keys: earlier.keys + if is_duplicate { [key] } else { [] } }
+    if earlier.is_just_the_repeated(left, right) { list.is_just_the_repeated(all_left, all_right) }
+  }
 }

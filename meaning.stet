@@ -29,6 +29,8 @@ spec fn Report.is_true_of<K: Owned + Copy + Ordered>(
     and summarize_columns(@columns, columns, pairs, options)
     and @shows_unmatched(left, right, options)
     and show_duplicates(@duplicate_examples, left, right, options)
+    // The number of duplicate keys is exact, and as many of them are listed as the limit allows.
+    and @counts_duplicate_keys(left, right, options)
     // The combinations that are listed are the commonest, with exact counts and real examples.
     and are_commonest(@combinations, columns, changes, options)
     and @combination_count == number_of_combinations(changes)
@@ -221,6 +223,35 @@ spec fn Report.shows_unmatched<K: Owned + Ordered>(
 
 spec fn is_repeated<K: Owned + Ordered>(key: K, left: [Row<K>], right: [Row<K>]) -> Bool {
   rows_with(key, left).size > 1 or rows_with(key, right).size > 1
+}
+
+// Any number of keys. An `any` over a bare list would only cover those that fit in memory.
+spec data KeyList<K: Owned> { keys: List<K> }
+
+// It has each repeated key once, and no other key.
+spec fn KeyList.is_just_the_repeated<K: Owned + Ordered>(
+  self,
+  left: [Row<K>],
+  right: [Row<K>],
+) -> Bool {
+  opaque
+
+  @keys.all_distinct(key => key)
+    and every key: K { @keys.has(key) == is_repeated(key, left, right) }
+}
+
+spec fn Report.counts_duplicate_keys<K: Owned + Ordered>(
+  self,
+  left: [Row<K>],
+  right: [Row<K>],
+  options: Options,
+) -> Bool {
+  opaque
+
+  @duplicate_examples.size == min(@duplicate_key_count, options.max_examples)
+    and any list: KeyList<K> {
+      list.is_just_the_repeated(left, right) and list.keys.size == @duplicate_key_count
+    }
 }
 
 spec fn Group.stands_for<K: Owned>(self, rows: [Row<K>], options: Options) -> Bool {
