@@ -327,7 +327,11 @@ proof fn counts_new_duplicate_key<K: Owned + Ordered>(
   claim after.counts_duplicate_keys(all_left, all_right, options)
 
   is_duplicate = new_left.size > 1 or new_right.size > 1
+
+  // The new key hasn't been counted before. Without this step, the proof takes a long search.
   prove not is_repeated(key, left, right)
+
+  // The new rows decide whether their key is repeated, and change that for no other key.
   prove every other: K {
     is_repeated(other, all_left, all_right)
       == if other == key { is_duplicate } else { is_repeated(other, left, right) }

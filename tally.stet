@@ -25,6 +25,7 @@ fn Tally.new<K: Owned + Copy + Ordered>(columns: [Column], options: Options) -> 
     duplicate_key_count: 0,
   }
 
+  // No key is repeated yet, so the list that `counts_duplicate_keys` asks for is the empty one.
   prove (KeyList<K> { keys: [] }).is_just_the_repeated([], [])
   Tally { columns, options, report, combinations: CombinationTally { options } }
 }
