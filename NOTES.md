@@ -1,9 +1,7 @@
 # Notes
 
 ## Open questions
-- Should an accent that follows a control character be escaped? Alone it's in NFC, but in print it can
-  merge with that character's escape, so that a newline and U+0301 would read `\ń`. Letters are
-  taken as a reader sees them in print, so that one is `\n\u{301}`.
+None.
 
 ## Rules that must always hold
 1. Every row of both sources is counted exactly once: as equal, changed, unmatched or sharing a
@@ -22,6 +20,10 @@
 8. Two keys or cells that differ only in how their letters are composed never look the same in print,
    and I can always work out the exact text from what's printed.
 9. The number of duplicate keys is exact, and those that are listed and the "more" add up to it.
+10. When I give a receiver and get a report, every changed, unmatched or duplicate row has been handed
+    over exactly once, as what it is, so the differences add up to the report's counts. No other row
+    has, except tolerated pairs that I asked for.
+11. A receiver that doesn't fail never changes the report or the refusal.
 
 ## Other rules
 - A number is an optional sign, ASCII digits with an optional point, and an optional exponent that
@@ -39,5 +41,8 @@
 - If both sources have a fault, the first one that the walk reaches is named.
 - A printed list of unmatched rows or duplicate keys that's cut short ends with how many are left out,
   as in `and 2 more` or `and 1,500 more keys`. If none is listed, its section is left out.
+- Letters are taken as a reader sees them in print, so an accent after a control character is escaped.
+  A newline and U+0301 read `\n\u{301}`.
 - The demo refuses a file whose header lacks one of its columns, even an empty file. It ignores any
   other columns.
+- In the demo's file of differences, the id is the key as a number, so an export's `007` is `7`.
