@@ -112,12 +112,17 @@ spec fn Cursor.stopped_at_width<K: Owned + Ordered>(self, refusal: WrongWidth<K>
     and have_width(@column_count, @given[..@given.size - 1])
 }
 
-// Takes the rows at the cursor that have this key, of which there may be none.
+// Takes the rows at the cursor that have this key, of which there may be none. Duplicates are
+// handed over as they pass, since few are kept. On the right, `earlier` is the left's run for this
+// key.
 fn Cursor.take_run<K: Owned + Copy + Ordered, E>(
   edit self,
   key: K,
   max_kept: Size,
   next_row: fn(Size) -> Row<K>? fails E,
+  earlier: Run<K>,
+  handover: Handover,
+  receive: fn(Difference<K>) fails E,
 ) -> Run<K> {
   proved require @is_sound() and max_kept >= 1
   proved require if @head is some(head) { key <= head.key }
@@ -155,6 +160,7 @@ fn Cursor.take_run<K: Owned + Copy + Ordered, E>(
     invariant @is_sound() and run.is_sound(max_kept) and @column_count == old @column_count
 
     row = @head.take() else panic("the loop has just seen this row")
+    handover.see_row(@side, row, run.group, earlier.group, receive)
     @taken = proof_only(@taken + [row])
     run.rows = proof_only(run.rows + [row])
     run.group.count += 1

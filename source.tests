@@ -10,23 +10,39 @@ fn started(side: Side, column_count: Size, edit rows: Deque<Row<Int>>) -> Cursor
   cursor
 }
 
+fn take_from(
+  edit cursor: Cursor<Int>,
+  key: Int,
+  max_kept: Size,
+  edit rows: Deque<Row<Int>>,
+) -> Group<Int> {
+  cursor.take_run(
+    key,
+    max_kept,
+    _ => rows.pop_front(),
+    Run {},
+    Handover { wanted: :nothing },
+    _ => {},
+  ).group
+}
+
 test "a group counts all of a key's rows, and keeps the first few" {
   var rows = rows_of([1, 1, 1, 4])
   var cursor = started(:left, 1, edit rows)
 
-  ones = cursor.take_run(1, 2, _ => rows.pop_front()).group
+  ones = take_from(edit cursor, 1, 2, edit rows)
   expect ones.count == 3
   expect ones.first_rows.map(row => row.cells[0] else "null") == ["row 1", "row 2"]
 
-  expect cursor.take_run(2, 2, _ => rows.pop_front()).group.count == 0
-  expect cursor.take_run(4, 2, _ => rows.pop_front()).group.count == 1
+  expect take_from(edit cursor, 2, 2, edit rows).count == 0
+  expect take_from(edit cursor, 4, 2, edit rows).count == 1
   expect cursor.head is none and cursor.rows_read == 4
 }
 
 test "a key that's less than the one before it is named" {
   var rows = rows_of([5, 5, 3, 9])
   var cursor = started(:right, 1, edit rows)
-  expect cursor.take_run(5, 1, _ => rows.pop_front()) fails OutOfOrder {
+  expect take_from(edit cursor, 5, 1, edit rows) fails OutOfOrder {
     side: :right,
     row_number: 3,
     key: 3,

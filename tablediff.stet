@@ -7,6 +7,7 @@ part column
 part combination_lemmas
 part combinations
 part counting_lemmas
+part difference
 part example_lemmas
 part meaning
 part printing
@@ -56,7 +57,17 @@ pub fn compare<K: Ordered + Key + Copy + Owned, E>(
 
   var left = Cursor<K> { side: :left, column_count: columns.size }
   var right = Cursor<K> { side: :right, column_count: columns.size }
-  walk(columns, edit left, edit right, _ => next_left(), _ => next_right(), options)
+  handover = Handover { wanted: :nothing }
+  walk(
+    columns,
+    edit left,
+    edit right,
+    _ => next_left(),
+    _ => next_right(),
+    handover,
+    _ => {},
+    options,
+  )
 }
 
 // Like `compare`, for rows that are already in memory.
@@ -85,26 +96,81 @@ pub fn compare_lists<K: Ordered + Key + Copy + Owned>(
 
   var left_cursor = Cursor<K> { side: :left, column_count: columns.size }
   var right_cursor = Cursor<K> { side: :right, column_count: columns.size }
+  handover = Handover { wanted: :nothing }
   walk(
     columns,
     edit left_cursor,
     edit right_cursor,
     at => row_at(left, at),
     at => row_at(right, at),
+    handover,
+    _ => {},
+    options,
+  )
+}
+
+// Like `compare`, and hands `receive` each difference as it's found, in ascending order of key. If
+// `receive` fails, so does the comparison.
+//
+// Act on the differences only once the report has come. Before a refusal, a row that seemed lost
+// may only have been out of place.
+pub fn compare_with_receiver<K: Ordered + Key + Copy + Owned, E>(
+  columns: [Column],
+  next_left: fn() -> Row<K>? fails E,
+  next_right: fn() -> Row<K>? fails E,
+  receive: fn(Difference<K>) fails E,
+  options: Options = Options {},
+) -> Report<K> fails OutOfOrder<K> | WrongWidth<K> | E {
+  var left = Cursor<K> { side: :left, column_count: columns.size }
+  var right = Cursor<K> { side: :right, column_count: columns.size }
+  handover = Handover { wanted: :faults }
+  walk(
+    columns,
+    edit left,
+    edit right,
+    _ => next_left(),
+    _ => next_right(),
+    handover,
+    receive,
+    options,
+  )
+}
+
+// Like `compare_with_receiver`, for rows that are already in memory.
+pub fn compare_lists_with_receiver<K: Ordered + Key + Copy + Owned, E>(
+  columns: [Column],
+  left: [Row<K>],
+  right: [Row<K>],
+  receive: fn(Difference<K>) fails E,
+  options: Options = Options {},
+) -> Report<K> fails OutOfOrder<K> | WrongWidth<K> | E {
+  var left_cursor = Cursor<K> { side: :left, column_count: columns.size }
+  var right_cursor = Cursor<K> { side: :right, column_count: columns.size }
+  handover = Handover { wanted: :faults }
+  walk(
+    columns,
+    edit left_cursor,
+    edit right_cursor,
+    at => row_at(left, at),
+    at => row_at(right, at),
+    handover,
+    receive,
     options,
   )
 }
 
 fn row_at<K: Copy + Owned>(rows: [Row<K>], at: Size) -> Row<K>? { try rows.get(at) }
 
-// The body of `compare` and `compare_lists`. Each source is passed the position of the row that's
-// wanted. The cursors are parameters so that its claims can name the rows that the sources gave.
+// The body of every comparison. Each source is passed the position of the row that's wanted. The
+// cursors are parameters so that its claims can name the rows that the sources gave.
 fn walk<K: Ordered + Copy + Owned, E>(
   columns: [Column],
   edit left: Cursor<K>,
   edit right: Cursor<K>,
   next_left: fn(Size) -> Row<K>? fails E,
   next_right: fn(Size) -> Row<K>? fails E,
+  handover: Handover,
+  receive: fn(Difference<K>) fails E,
   options: Options,
 ) -> Report<K> {
   spec left_start = Cursor<K> { side: :left, column_count: columns.size }
@@ -154,12 +220,13 @@ fn walk<K: Ordered + Copy + Owned, E>(
     invariant right.is_beyond(left.taken) and right.is_beyond(right.taken)
 
     spec before = (tally, left.taken, right.taken)
-    left_run = left.take_run(key, max_kept, next_left)
-    right_run = right.take_run(key, max_kept, next_right)
+    left_run = left.take_run(key, max_kept, next_left, Run {}, handover, receive)
+    right_run = right.take_run(key, max_kept, next_right, left_run, handover, receive)
 
     spec added = (left_run.rows, right_run.rows)
-    tally.add(key, left_run, right_run)
+    found = tally.add(key, left_run, right_run, handover.wanted)
     proof tallies_new_key(before.0, tally, key, before.1, before.2, added.0, added.1)
+    if found is some(difference) { receive(difference) }
   }
 
   tally.finish()

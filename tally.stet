@@ -30,13 +30,15 @@ fn Tally.new<K: Owned + Copy + Ordered>(columns: [Column], options: Options) -> 
   Tally { columns, options, report, combinations: CombinationTally { options } }
 }
 
-// Counts all the rows that the two sources have for one key.
+// Counts all the rows that the two sources have for one key. Returns the difference that they make,
+// if it's wanted, unless they're duplicates, which were handed over as they were read.
 fn Tally.add<K: Owned + Copy + Ordered>(
   edit self,
   key: K,
   take left_run: Run<K>,
   take right_run: Run<K>,
-) {
+  wanted: Wanted,
+) -> Difference<K>? {
   spec max_kept = max((old @options).max_examples, 1)
   proved require left_run.is_sound(max_kept) and right_run.is_sound(max_kept)
   proved require left_run.rows.size + right_run.rows.size > 0
@@ -54,18 +56,22 @@ fn Tally.add<K: Owned + Copy + Ordered>(
     @report.right.duplicate += right.count
     @report.duplicate_key_count += 1
     offer(edit @report.duplicate_examples, Duplicate { key, left, right }, @options)
+    none
   } else if right.count == 0 {
     @report.left.unmatched += 1
     offer(edit @report.unmatched_left_examples, left.first_rows[0], @options)
+    if wanted == :nothing { none } else { :unmatched(:left, only_row(left)) }
   } else if left.count == 0 {
     @report.right.unmatched += 1
     offer(edit @report.unmatched_right_examples, right.first_rows[0], @options)
+    if wanted == :nothing { none } else { :unmatched(:right, only_row(right)) }
   } else {
-    @add_pair(Frozen.of(PairedRows { key, left: only_cells(left), right: only_cells(right) }))
+    pair = Frozen.of(PairedRows { key, left: only_row(left).cells, right: only_row(right).cells })
+    @add_pair(pair, wanted)
   }
 }
 
-fn Tally.add_pair<K: Owned + Copy>(edit self, pair: Pair<K>) {
+fn Tally.add_pair<K: Owned + Copy>(edit self, pair: Pair<K>, wanted: Wanted) -> Difference<K>? {
   proved require @report.columns.size == @columns.size and @combinations.is_sound()
   spec is_changed = differs(old @columns, pair.left, pair.right)
   claim identical(@columns, old @columns) and @report.columns.size == @columns.size
@@ -81,14 +87,16 @@ fn Tally.add_pair<K: Owned + Copy>(edit self, pair: Pair<K>) {
   claim identical(@combinations.changes, old @combinations.changes + changes_in(@columns, [pair]))
   claim have_added(@report.columns, old @report.columns, @columns, [pair], @options)
 
-  changed_positions = compare_cells(@columns, pair, edit @report.columns, @options)
-  if changed_positions.is_empty() {
+  (changed, tolerated) = compare_cells(@columns, pair, edit @report.columns, @options, wanted)
+  if changed.is_empty() {
     @report.left.equal += 1
     @report.right.equal += 1
+    none
   } else {
     @report.left.changed += 1
     @report.right.changed += 1
-    @combinations.add(changed_positions, pair)
+    @combinations.add(changed, pair)
+    if wanted == :nothing { none } else { :changed(pair, changed, tolerated) }
   }
 }
 
@@ -100,21 +108,23 @@ spec fn Counts.has_one_more_pair(self, before: Counts, is_changed: Bool) -> Bool
     and @duplicate == before.duplicate
 }
 
-// Adds a pair to each column's summary, and returns the positions of the columns that changed.
+// Adds a pair to each column's summary. Returns the positions of the columns that changed, and, if
+// differences are wanted, of those that were tolerated.
 fn compare_cells<K: Owned + Copy>(
   columns: [Column],
   pair: Pair<K>,
   edit summaries: [ColumnSummary<K>],
   options: Options,
-) -> List<Size> {
+  wanted: Wanted,
+) -> (List<Size>, List<Size>) {
   proved require summaries.size == columns.size
-  claim result == positions_changed(columns.size, columns, pair)
-  claim result.is_empty() == not differs(columns, pair.left, pair.right)
+  claim result.0 == positions_changed(columns.size, columns, pair)
+  claim result.0.is_empty() == not differs(columns, pair.left, pair.right)
   claim every at in 0..columns.size {
     summaries[at].has_added((old summaries)[at], at, columns, pair, options)
   }
 
-  var changed_positions = List<Size>()
+  var changed_positions = List<Size>(), tolerated_positions = List<Size>()
   for at, column in columns {
     invariant changed_positions == positions_changed(at, columns, pair)
     invariant every done in 0..at {
@@ -130,6 +140,7 @@ fn compare_cells<K: Owned + Copy>(
     edit summary = summaries[at]
     if column.matches(pair.left[at], pair.right[at]) {
       summary.tolerated += 1
+      if wanted != :nothing { tolerated_positions.push(at) }
     } else {
       summary.changed += 1
       offer(edit summary.examples, pair, options)
@@ -137,7 +148,7 @@ fn compare_cells<K: Owned + Copy>(
     }
   }
 
-  changed_positions
+  (changed_positions, tolerated_positions)
 }
 
 fn Tally.finish<K: Owned + Copy>(take self) -> Report<K> {
@@ -149,11 +160,11 @@ fn Tally.finish<K: Owned + Copy>(take self) -> Report<K> {
   report
 }
 
-fn only_cells<K: Owned>(take group: Group<K>) -> List<Cell> {
+fn only_row<K: Owned>(take group: Group<K>) -> Row<K> {
   require group.count == 1
 
   var rows = take group.first_rows
-  rows.remove(0).cells
+  rows.remove(0)
 }
 
 fn offer<T: Owned + Copy>(edit examples: List<T>, example: T, options: Options) {
