@@ -9,16 +9,18 @@ pub type Difference<K: Owned> =
   | unmatched(side: Side, row: Row<K>)
   // One of the rows of a key that's repeated in either source.
   | duplicate(side: Side, row: Row<K>)
+  // A pair that counts as equal, but isn't identical. These only come if they're asked for.
+  | tolerated(pair: Pair<K>, tolerated_positions: List<Size>)
 
 pub fn Difference.key<K: Owned + Copy>(self) -> K {
   match self {
-    :changed(pair, _, _) => pair.key
+    :changed(pair, _, _) | :tolerated(pair, _) => pair.key
     :unmatched(_, row) | :duplicate(_, row) => row.key
   }
 }
 
 // What to hand over. With no receiver it's nothing, and then no difference is even built.
-type Wanted = nothing | faults
+type Wanted = nothing | faults | faults_and_tolerated
 
 type Handover { wanted: Wanted }
 

@@ -110,7 +110,8 @@ pub fn compare_lists<K: Ordered + Key + Copy + Owned>(
 }
 
 // Like `compare`, and hands `receive` each difference as it's found, in ascending order of key. If
-// `receive` fails, so does the comparison.
+// `receive` fails, so does the comparison. With `with_tolerated`, it's also handed the equal pairs
+// that aren't identical.
 //
 // Act on the differences only once the report has come. Before a refusal, a row that seemed lost
 // may only have been out of place.
@@ -120,10 +121,11 @@ pub fn compare_with_receiver<K: Ordered + Key + Copy + Owned, E>(
   next_right: fn() -> Row<K>? fails E,
   receive: fn(Difference<K>) fails E,
   options: Options = Options {},
+  with_tolerated: Bool = false,
 ) -> Report<K> fails OutOfOrder<K> | WrongWidth<K> | E {
   var left = Cursor<K> { side: :left, column_count: columns.size }
   var right = Cursor<K> { side: :right, column_count: columns.size }
-  handover = Handover { wanted: :faults }
+  handover = Handover { wanted: if with_tolerated { :faults_and_tolerated } else { :faults } }
   walk(
     columns,
     edit left,
@@ -143,10 +145,11 @@ pub fn compare_lists_with_receiver<K: Ordered + Key + Copy + Owned, E>(
   right: [Row<K>],
   receive: fn(Difference<K>) fails E,
   options: Options = Options {},
+  with_tolerated: Bool = false,
 ) -> Report<K> fails OutOfOrder<K> | WrongWidth<K> | E {
   var left_cursor = Cursor<K> { side: :left, column_count: columns.size }
   var right_cursor = Cursor<K> { side: :right, column_count: columns.size }
-  handover = Handover { wanted: :faults }
+  handover = Handover { wanted: if with_tolerated { :faults_and_tolerated } else { :faults } }
   walk(
     columns,
     edit left_cursor,

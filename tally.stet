@@ -91,7 +91,8 @@ fn Tally.add_pair<K: Owned + Copy>(edit self, pair: Pair<K>, wanted: Wanted) -> 
   if changed.is_empty() {
     @report.left.equal += 1
     @report.right.equal += 1
-    none
+    is_wanted = wanted == :faults_and_tolerated and not tolerated.is_empty()
+    if is_wanted { :tolerated(pair, tolerated) } else { none }
   } else {
     @report.left.changed += 1
     @report.right.changed += 1

@@ -9,6 +9,7 @@ fn receive_all(
   left: [Str],
   right: [Str],
   options: Options = Options {},
+  with_tolerated: Bool = false,
 ) -> Outcome {
   var handed = List<Difference<Int>>()
   report = tablediff.compare_lists_with_receiver(
@@ -17,6 +18,7 @@ fn receive_all(
     rows(right),
     it => handed.push(it),
     options,
+    with_tolerated,
   )
   expect report == tablediff.compare_lists(columns, rows(left), rows(right), options)
 
@@ -28,6 +30,7 @@ fn receive_all(
     () => rights.pop(),
     it => streamed.push(it),
     options,
+    with_tolerated,
   )
   expect streamed == handed
 
@@ -56,6 +59,32 @@ test "changed and unmatched rows are handed over whole, in the order of their ke
   expect handed.map(it => it.key()) == [1, 3, 4]
   expect report.left == Counts { rows: 4, equal: 2, changed: 1, unmatched: 1 }
   expect report.right == report.left
+}
+
+test "tolerated pairs come if they're asked for, and still count as equal" {
+  Outcome { report, handed } = receive_all(account_columns(), before, after, with_tolerated: true)
+  expect handed == [
+    :changed(pair("1 0150 Ann@x 10.00", "1 150 ann@x 10.02"), [0, 2], [1]),
+    :tolerated(pair("2 5003 - 7.50", "2 5003 - 7.5"), [2]),
+    :unmatched(:left, row("3 7010 c@x 1")),
+    :unmatched(:right, row("4 8001 d@x 2")),
+  ]
+
+  expect handed.map(it => it.key()) == [1, 2, 3, 4]
+  expect report.left == Counts { rows: 4, equal: 2, changed: 1, unmatched: 1 }
+  expect report.right == report.left
+}
+
+test "tolerated pairs don't come by default" {
+  var lefts = rows(before[1..2]), rights = rows(after[1..2]), calls = 0
+  _ = tablediff.compare_lists_with_receiver(account_columns(), lefts, rights, _ => calls += 1)
+  _ = tablediff.compare_with_receiver(
+    account_columns(),
+    () => lefts.pop(),
+    () => rights.pop(),
+    _ => calls += 1,
+  )
+  expect calls == 0
 }
 
 test "each row of a duplicate key is handed over, the left's first, whatever the limits" {
