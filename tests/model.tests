@@ -1,9 +1,10 @@
-// Checks whole reports against a slow model, which is written from the spec and shares no code with
-// the package. It looks every key up in both lists, and doesn't merge them.
+// Checks whole reports, and the differences that are handed over, against a slow model. That's
+// written from the spec and shares no code with the package. It looks every key up in both lists,
+// and doesn't merge them.
 
 import tablediff {
-  Cell, Column, ColumnSummary, Combination, Counts, Duplicate, Group, Options, OutOfOrder, Pair,
-  PairedRows, Report, Row,
+  Cell, Column, ColumnSummary, Combination, Counts, Difference, Duplicate, Group, Options,
+  OutOfOrder, Pair, PairedRows, Report, Row,
 }
 
 // There are few keys and values, so that they often coincide.
@@ -132,6 +133,37 @@ fn model(left: [Row<Int>], right: [Row<Int>], options: Options) -> Report<Int> {
   }
 }
 
+fn model_differences(
+  left: [Row<Int>],
+  right: [Row<Int>],
+  with_tolerated: Bool,
+) -> List<Difference<Int>> {
+  var found = List<(Int, Difference<Int>)>()
+  for row in left {
+    if is_repeated(row.key, left, right) { found.push((row.key, :duplicate(:left, row))) }
+  }
+
+  for row in right {
+    if is_repeated(row.key, left, right) { found.push((row.key, :duplicate(:right, row))) }
+  }
+
+  for row in unmatched_in(left, right) { found.push((row.key, :unmatched(:left, row))) }
+  for row in unmatched_in(right, left) { found.push((row.key, :unmatched(:right, row))) }
+
+  for pair in pairs_of(left, right) {
+    changed = all_positions.filter(at => is_changed(pair, at))
+    tolerated = all_positions.filter(at => pair.left[at] != pair.right[at] and not changed.has(at))
+    if not changed.is_empty() {
+      found.push((pair.key, :changed(pair, changed, tolerated)))
+    } else if with_tolerated and pair.left != pair.right {
+      found.push((pair.key, :tolerated(pair, tolerated)))
+    }
+  }
+
+  // The sort is stable, so a key's left rows stay first, and each side's stay in order.
+  found.sorted_by(it => it.0).map(it => it.1)
+}
+
 fn rows_of(drafts: [Draft]) -> List<Row<Int>> {
   drafts.map(draft => Row { key: Int(draft.key), cells: draft.values.map(value => cell_of(value)) })
 }
@@ -142,6 +174,31 @@ fn expect_agreement(left: [Row<Int>], right: [Row<Int>], options: Options) {
 
   var lefts = left.reversed(), rights = right.reversed()
   expect tablediff.compare(columns(), () => lefts.pop(), () => rights.pop(), options) == expected
+
+  for with_tolerated in [false, true] {
+    differences = model_differences(left, right, with_tolerated)
+    var handed = List<Difference<Int>>()
+    expect tablediff.compare_lists_with_receiver(
+      columns(),
+      left,
+      right,
+      it => handed.push(it),
+      options,
+      with_tolerated,
+    ) == expected
+    expect handed == differences
+
+    (lefts, rights, handed) = (left.reversed(), right.reversed(), [])
+    expect tablediff.compare_with_receiver(
+      columns(),
+      () => lefts.pop(),
+      () => rights.pop(),
+      it => handed.push(it),
+      options,
+      with_tolerated,
+    ) == expected
+    expect handed == differences
+  }
 }
 
 test "it agrees with the model on any sorted rows" (
