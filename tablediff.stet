@@ -211,6 +211,7 @@ fn walk<K: Ordered + Copy + Owned, E>(
 
   var tally = Tally<K>.new(columns, options)
   max_kept = max(options.max_examples, 1)  // Pairing needs a row, even if examples don't.
+  no_rows = Run<K> {}
 
   left.read_head(next_left)
   right.read_head(next_right)
@@ -223,7 +224,7 @@ fn walk<K: Ordered + Copy + Owned, E>(
     invariant right.is_beyond(left.taken) and right.is_beyond(right.taken)
 
     spec before = (tally, left.taken, right.taken)
-    left_run = left.take_run(key, max_kept, next_left, Run {}, handover, receive)
+    left_run = left.take_run(key, max_kept, next_left, no_rows, handover, receive)
     right_run = right.take_run(key, max_kept, next_right, left_run, handover, receive)
 
     spec added = (left_run.rows, right_run.rows)

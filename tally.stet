@@ -60,18 +60,23 @@ fn Tally.add<K: Owned + Copy + Ordered>(
   } else if right.count == 0 {
     @report.left.unmatched += 1
     offer(edit @report.unmatched_left_examples, left.first_rows[0], @options)
-    if wanted == :nothing { none } else { :unmatched(:left, only_row(left)) }
+    if wanted == :nothing { none } else { :unmatched(:left, left.first_rows[0]) }
   } else if left.count == 0 {
     @report.right.unmatched += 1
     offer(edit @report.unmatched_right_examples, right.first_rows[0], @options)
-    if wanted == :nothing { none } else { :unmatched(:right, only_row(right)) }
+    if wanted == :nothing { none } else { :unmatched(:right, right.first_rows[0]) }
   } else {
-    pair = Frozen.of(PairedRows { key, left: only_row(left).cells, right: only_row(right).cells })
+    pair = Frozen.of(PairedRows { key, left: only_cells(left), right: only_cells(right) })
     @add_pair(pair, wanted)
   }
 }
 
-fn Tally.add_pair<K: Owned + Copy>(edit self, pair: Pair<K>, wanted: Wanted) -> Difference<K>? {
+// It's inline so that a comparison with no receiver doesn't pay for returning a difference.
+inline fn Tally.add_pair<K: Owned + Copy>(
+  edit self,
+  pair: Pair<K>,
+  wanted: Wanted,
+) -> Difference<K>? {
   proved require @report.columns.size == @columns.size and @combinations.is_sound()
   spec is_changed = differs(old @columns, pair.left, pair.right)
   claim identical(@columns, old @columns) and @report.columns.size == @columns.size
@@ -161,11 +166,11 @@ fn Tally.finish<K: Owned + Copy>(take self) -> Report<K> {
   report
 }
 
-fn only_row<K: Owned>(take group: Group<K>) -> Row<K> {
+fn only_cells<K: Owned>(take group: Group<K>) -> List<Cell> {
   require group.count == 1
 
   var rows = take group.first_rows
-  rows.remove(0)
+  rows.remove(0).cells
 }
 
 fn offer<T: Owned + Copy>(edit examples: List<T>, example: T, options: Options) {
