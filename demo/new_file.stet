@@ -1,0 +1,27 @@
+// Writes a file that appears whole or not at all, and never in the place of something else.
+
+import file_changes { Writer }
+import io
+import system { Setting }
+
+// Saves what `fill` adds, as it's added. If anything fails, no file is left. `io.save_new` won't
+// do, since it needs all the bytes in memory.
+pub fn save<E>(name: Setting, fill: fn(edit Writer) fails E | io.Error) fails E | io.Error {
+  path: Path = "{name}"
+
+  // This only spares the work. It's the rename that makes sure, since the name may be taken later.
+  if io.exists(path) { fail io.Error { path: path.display(), reason: :exists } }
+
+  var written: Path = "{name.parent_folder()}/.partial-{Random.below(Int.max_value()).hex(16)}"
+  file = io.create_new(written, none)
+  {
+    file_changes.write_from(file, 0, fill)
+    file.sync()
+    io.rename_new(written, path, durable: false)
+    written = path
+    io.sync_parent(path)
+  } catch e {
+    io.remove(written, durable: false) catch problem { Log.line("can't clean up: {problem}") }
+    fail e
+  }
+}
