@@ -46,3 +46,5 @@ None.
 - The demo refuses a file whose header lacks one of its columns, even an empty file. It ignores any
   other columns.
 - In the demo's file of differences, the id is the key as a number, so an export's `007` is `7`.
+- If the demo is killed, as by Ctrl-C, its file of differences doesn't appear, but a hidden
+  `.partial-…` file stays in that folder. It doesn't get in the way of another run.

@@ -1,12 +1,15 @@
 // A program that uses the package. It checks a customer table that was exported as CSV before and
 // after a move, reading both files a line at a time. Try it on before.csv and after.csv, which are
 // beside this file. It exits with 0 if the data is intact, 1 if it differs and 2 if it can't tell.
+// A third argument names a new CSV file, which gets every difference.
 
 import csv
 import io
 import streams
-import system
+import system { Setting }
 import tablediff { Cell, Column, Report, Row }
+import ./differences
+import ./new_file
 
 fn customer_columns() -> List<Column> {
   [
@@ -87,13 +90,33 @@ fn compare_files(before_path: Path, after_path: Path) -> Report<Int> {
   tablediff.compare(columns, () => before.next_row(columns), () => after.next_row(columns))
 }
 
-fn main() -> u8 {
-  [before, after] = Env.args() else {
-    Log.line("usage: demo BEFORE.csv AFTER.csv")
-    return 2
-  }
+// The file only gets its name once the report has come, since until then its records may be wrong.
+fn compare_and_save(before_path: Path, after_path: Path, name: Setting) -> Report<Int> {
+  columns = customer_columns()
+  var before = Export.open(before_path), after = Export.open(after_path)
+  var report: Report<Int>? = none
+  new_file.save(name, (edit out) => {
+    out.add(differences.header(columns))
+    report = tablediff.compare_with_receiver(
+      columns,
+      () => before.next_row(columns),
+      () => after.next_row(columns),
+      difference => out.add(differences.records(difference, columns)),
+    )
+  })
 
-  report = compare_files("{before}", "{after}") catch e {
+  report else panic("the file is only saved after a comparison")
+}
+
+fn main() -> u8 {
+  report = match Env.args() {
+    [before, after] => compare_files("{before}", "{after}")
+    [before, after, name] => compare_and_save("{before}", "{after}", name)
+    else => {
+      Log.line("usage: demo BEFORE.csv AFTER.csv [DIFFERENCES.csv]")
+      return 2
+    }
+  } catch e {
     Log.line("can't compare them: {e}")
     return 2
   }

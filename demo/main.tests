@@ -1,4 +1,6 @@
 import system { FakeDisk }
+import tasks
+import server/scenarios { main_host, read_file, run_command, write_file }
 
 const before_csv: [u8] = embed "before.csv"
 const after_csv: [u8] = embed "after.csv"
@@ -59,4 +61,102 @@ test "there's a report exactly when a file has every column, however many rows i
 fn is_compared(before: [u8], after: [u8]) -> Bool {
   _ = compare_exports(before, after) catch BadExport(_) { return false }
   true
+}
+
+const differences_header = "kind,side,id,changed_columns,name,email,city,postcode,balance,phone\n"
+
+fn with_samples(scene: fn()) {
+  scenarios.run(
+    main,
+    autostart: false,
+    files: [("before.csv", before_csv), ("after.csv", after_csv)],
+    scene,
+  )
+}
+
+// Every file in the folder, hidden or not, with its contents.
+fn all_files() -> List<(Text, Text?)> { io.list_names(".").map(name => (name, read_file(name))) }
+
+fn expect_to_change_nothing(arguments: Str, reason: Str) {
+  files = all_files()
+  run = run_command(arguments)
+  expect run.exit_code == 2 and run.stdout == "" and run.stderr.contains(reason)
+  expect all_files() == files
+}
+
+test "the samples' differences are written, and the report stays the same" with scenarios {
+  with_samples(() => {
+    run = run_command("before.csv after.csv out.csv")
+    expect run.exit_code == 1 and run == run_command("before.csv after.csv")
+
+    written = read_file("out.csv") else panic("there's no file")
+    expect written.starts_with(differences_header) and written.ends_with("\n")
+    expect not written.contains("\r")
+
+    records = csv.rows(written, ',').split_off(1)
+    expect records.map(it => it[2]).join(" ") == "1 1 2 2 3 3 4 4 7 9 9 9 10 10"
+    expect records.filter(it => it[3] == "name+city").map(it => it[2]).join(" ") == "2 2 4 4 10 10"
+
+    lines = written.lines()
+    expect lines[1]
+      == "changed,left,1,postcode,Ann Berg,Ann.Berg@example.com,Oslo,0150,120.50,555-0101"
+    expect lines[2]
+      == "changed,right,1,postcode,Ann Berg,ann.berg@example.com,Oslo,150,120.5,5550101"
+    expect lines[9] == `unmatched,left,7,,"Gray, Sam",sam@example.com,Denver,80202,88.00,555-0107`
+    expect lines[10] == "duplicate,left,9,,Ida Lund,ida@example.com,Bergen,5003,12.00,555-0109"
+  })
+}
+
+test "an intact copy gives only the header, and no file is ever replaced" with scenarios {
+  with_samples(() => {
+    expect run_command("before.csv before.csv out.csv").exit_code == 0
+    expect read_file("out.csv") == differences_header
+
+    name = each("out.csv", "before.csv", "after.csv")
+    expect_to_change_nothing("before.csv before.csv {name}", "exists")
+  })
+}
+
+test "a comparison that's refused leaves no file" with scenarios {
+  with_samples(() => {
+    write_file("left.csv", header + "1,a,b,c,d,0,5\n2,a,b,c,d,0,5\n3,a,b,c,d,0,5\n")
+    write_file("right.csv", header + "1,a,b,c,d,0,5\n3,a,b,c,d,0,5\n2,a,b,c,d,0,5\n")
+    expect_to_change_nothing(
+      "left.csv right.csv out.csv",
+      "key 2 is out of order: it follows 3, in row 3 of the right source",
+    )
+  })
+}
+
+test "if the file can't be written, there's no report and no file" with scenarios {
+  with_samples(() => {
+    expect_to_change_nothing("before.csv after.csv nowhere/out.csv", "no such file")
+
+    room = each(0, 100, 1000)
+    main_host().edit_disk(disk => disk.free_bytes = room)
+    expect_to_change_nothing("before.csv after.csv out.csv", "full")
+  })
+}
+
+test "a cell is written exactly as the export had it" with scenarios {
+  with_samples(() => {
+    line_end = each("\n", "\r\n")
+    write_file("left.csv", header + "1,\"a\"\"b{line_end}e\u{301}\",b,c,d,-4.20,5\n")
+    write_file("right.csv", header)
+    expect run_command("left.csv right.csv out.csv").exit_code == 1
+
+    [_, record] = csv.rows(read_file("out.csv") else "", ',') else panic("one row was lost")
+    expect record[4] == "a\"b{line_end}e\u{301}" and record[8] == "-4.20"
+  })
+}
+
+test "of two runs that want the same name at once, just one gets it" with scenarios {
+  with_samples(() => {
+    names = io.list_names(".")
+    commands = ["before.csv before.csv out.csv", "before.csv after.csv out.csv"]
+    runs = simulate(only: [], () => tasks.map(commands, command => run_command(command)))
+    is_header_only = read_file("out.csv") == differences_header
+    expect runs.map(run => run.exit_code) == if is_header_only { [0, 2] } else { [2, 1] }
+    expect io.list_names(".") == names + ["out.csv"]
+  })
 }

@@ -21,7 +21,7 @@ pub fn save<E>(name: Setting, fill: fn(edit Writer) fails E | io.Error) fails E 
     written = path
     io.sync_parent(path)
   } catch e {
-    io.remove(written, durable: false) catch problem { Log.line("can't clean up: {problem}") }
+    io.remove(written) catch problem { Log.line("can't clean up: {problem}") }
     fail e
   }
 }
