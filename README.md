@@ -97,6 +97,79 @@ In a report or a refusal, text is quoted, and what you couldn't otherwise see is
 Different letters that merely resemble each other, such as a Latin a and a Cyrillic а, print as they
 are, so a change from one to the other can still look like no change.
 
+## Every difference
+A report only shows a few rows. To get them all, call `compare_with_receiver` or
+`compare_lists_with_receiver`. They take a receiver after the two sources, hand it each difference as
+it's found, and return the same report.
+
+**Act on the differences only once the report has come.** What was handed over before a refusal may be
+wrong, since a row that seemed lost may only have been out of place. So put them aside until then, in
+a file if there may be many.
+
+```stet
+import local/tablediff { Column, Row }
+
+fn main() {
+  columns = [Column.exact("zip"), Column.within("balance", 0.01)]
+  before: List<Row<Int>> = [
+    Row { key: 1, cells: ["0150", "10.00"] },
+    Row { key: 2, cells: ["5003", "7.50"] },
+    Row { key: 3, cells: ["7010", "1.00"] },
+  ]
+  after: List<Row<Int>> = [
+    Row { key: 1, cells: ["150", "10.00"] },
+    Row { key: 2, cells: ["5003", "7.49"] },
+  ]
+
+  var notes = List<Text>()
+  report = tablediff.compare_lists_with_receiver(
+    columns,
+    before,
+    after,
+    difference => notes.push(match difference {
+      :changed(pair, changed, _) => "key {pair.key} changed in {changed}"
+      :unmatched(side, row) => "key {row.key} is only on the {side}"
+      :duplicate(side, row) => "key {row.key} is a duplicate, with a row on the {side}"
+      :tolerated(pair, tolerated) => "key {pair.key} was tolerated in {tolerated}"
+    }),
+    with_tolerated: true,
+  )
+
+  // The report has come, so the notes can be trusted.
+  for note in notes { Console.print(note) }
+  Console.print("equal rows: {report.left.equal}")
+}
+```
+```text
+key 1 changed in [0]
+key 2 was tolerated in [1]
+key 3 is only on the left
+equal rows: 1
+```
+
+| A `Difference` | What it is |
+|-|-|
+| `:changed(pair, changed_positions, tolerated_positions)` | Two paired rows, read as `pair.key`, `pair.left` and `pair.right`. |
+| `:unmatched(side, row)` | A row whose key no other row has. |
+| `:duplicate(side, row)` | One row of a key that's repeated in either source. |
+| `:tolerated(pair, tolerated_positions)` | An equal pair that isn't identical. These only come with `with_tolerated: true`, and still count as equal. |
+
+- Rows are whole, and exactly as their sources gave them. Positions count from 0, and ascend.
+- Differences come in ascending order of `key()`. Within a duplicate key the left rows come first, and
+  each side's keep their order. The limits in `Options` don't affect them.
+- When one is handed over, neither source has given more than one row with a higher key.
+- If the receiver fails, the comparison stops with that failure. After any failure or refusal, nothing
+  more is read or handed over.
+
+The demo writes the differences to a CSV file, if you name one:
+
+    tmp/demo demo/before.csv demo/after.csv tmp/differences.csv
+
+Each row that's handed over is a record of `kind,side,id,changed_columns` and its exact cells, so a
+changed pair has two, left first. Tolerated pairs aren't written. The file only appears once it's
+complete. If the name is taken, or the demo can't finish, it exits with 2, prints no report and leaves
+no new file.
+
 ## Memory
 Two million pairs of three-column rows take about a second, and under 1 MB. Memory grows with the
 number of different combinations, so it only grows with the rows if their changes are scattered.
@@ -105,6 +178,7 @@ number of different combinations, so it only grows with the rows if their change
 - An example holds whole rows, once however many lists show it. During a comparison, up to about 2,000
   combinations keep theirs, in case they become common. With rows of 100 KB, that can be 1.2 GB. A
   lower `max_examples` takes less.
+- Handing differences over adds nothing, even if one key has millions of rows.
 
 ## What's proved
 These hold for both `compare` and `compare_lists`, whatever rows the sources have.
