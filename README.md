@@ -181,8 +181,8 @@ number of different combinations, so it only grows with the rows if their change
 - Handing differences over adds nothing, even if one key has millions of rows.
 
 ## What's proved
-These hold for both `compare` and `compare_lists`, whatever rows the sources have.
-[meaning.stet](meaning.stet) has the exact terms.
+These hold for both `compare` and `compare_lists`, with a receiver or without, whatever rows the
+sources have. [meaning.stet](meaning.stet) and [receiving.stet](receiving.stet) have the exact terms.
 
 **Counts**
 - Each source's four counts add up to its number of rows.
@@ -208,6 +208,14 @@ These hold for both `compare` and `compare_lists`, whatever rows the sources hav
 - `OutOfOrder` and `WrongWidth` name the first row of its source with that fault, and each of their
   fields is right. So sorted rows of the right width are never refused.
 
+**Handing over**
+- If there's a report, the receiver was handed every changed, unmatched or duplicate row exactly once,
+  as what it is, with its whole row and the right positions. It was handed nothing else, except every
+  tolerated pair if it asked for those.
+- Those differences came in the order that's given above, and add up to the report's counts.
+- Once the receiver has failed, no source is read and there's no report. Once it or a source has
+  failed, nothing more is handed over.
+
 **Rules**, which are proved of `Column.matches` and the functions that make a column
 - Identical cells always match, an exact column accepts nothing else, and only a custom rule can match
   a null with a value. On other cells, a custom column gives its function's answer.
@@ -223,6 +231,7 @@ These hold for both `compare` and `compare_lists`, whatever rows the sources hav
 - They're about calls that end without a panic, and rely on the claims of Stet's own libraries.
 - For `compare`, a source is known by the calls of the one-line `ask_source`. That each of those makes
   one call of the closure for its side, and passes on its row or its failure, is only tested.
+- The same goes for a receiver, which is known by the calls of the one-line `call_receiver`.
 
 ### Only tested
 - Which decimal a float prints as.
@@ -231,12 +240,19 @@ These hold for both `compare` and `compare_lists`, whatever rows the sources hav
 - The printed text. That includes its escapes, that a key or a cell can be read back from it, and that
   the keys in a list and its "more" add up.
 - The default options, and that neither source is read after a fault.
+- That a receiver leaves the report or the refusal exactly as it was. The proofs allow a choice among
+  equally common combinations, among examples, and between the faults of two sources.
+- That the sources are at most one higher row ahead of the receiver, that nothing is handed over after
+  a refusal, and that the comparison's failure is the receiver's own.
+- The demo, including its file of differences on a disk that's full or fails.
 - Memory. On Linux, [test/large.stet](test/large.stet) fails if millions of rows with few
   combinations add over 1 MB, or half a million combinations add over 90 MB.
-  [test/wide.stet](test/wide.stet) fails if 2 MB of examples add over 16 MB. No test checks speed.
+  [test/wide.stet](test/wide.stet) fails if 2 MB of examples add over 16 MB, and
+  [test/receiver.stet](test/receiver.stet) if handing over millions of differences adds over 1 MB. No
+  test checks speed.
 
-Whole reports from both calls are also compared with a slow model, on generated rows and with a column
-of each kind.
+Whole reports from all four calls, and the differences that they hand over, are also compared with a
+slow model, on generated rows and with a column of each kind.
 
 ### Checked at run time
 Indexes and sums that aren't proved safe are checked as they run, and so is a tolerance: one that's

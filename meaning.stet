@@ -36,6 +36,23 @@ spec fn Report.is_true_of<K: Owned + Copy + Ordered>(
     and @combination_count == number_of_combinations(changes)
 }
 
+// All that `compare_lists` claims of a report.
+spec fn Report.is_sound_for<K: Owned + Copy + Ordered>(
+  self,
+  columns: [Column],
+  left: [Row<K>],
+  right: [Row<K>],
+  options: Options,
+) -> Bool {
+  is_ascending(left)
+    and is_ascending(right)
+    and have_width(columns.size, left)
+    and have_width(columns.size, right)
+    and @is_true_of(columns, left, right, options)
+    and (if @is_intact() { is_faithful_copy(columns, left, right) })
+    and @shows_real_changes(left, right)
+}
+
 // The row that it names is the first in this source to have a lower key than the one before it.
 spec fn OutOfOrder.is_true_of<K: Owned + Ordered>(self, rows: [Row<K>]) -> Bool {
   2 <= @row_number <= rows.size

@@ -121,11 +121,13 @@ fn Cursor.take_run<K: Owned + Copy + Ordered, E>(
   max_kept: Size,
   next_row: fn(Size) -> Row<K>? fails E,
   earlier: Run<K>,
-  handover: Handover,
+  edit handover: Handover<K>,
   receive: fn(Difference<K>) fails E,
 ) -> Run<K> {
   proved require @is_sound() and max_kept >= 1
   proved require if @head is some(head) { key <= head.key }
+  proved require handover.count == handover.handed.size
+  proved require earlier.has_first_row()
   claim @side == old @side and @column_count == old @column_count
 
   // It reads on from where it was in its own source.
@@ -154,13 +156,22 @@ fn Cursor.take_run<K: Owned + Copy + Ordered, E>(
   claim if fails OutOfOrder(refusal) { @stopped_at_disorder(refusal) }
   claim if fails WrongWidth(refusal) { @stopped_at_width(refusal) }
 
+  // The key's duplicates so far have all been handed over, and nothing else has.
+  spec start = old handover
+  claim before call_receiver<K>(at, _, _) { is_next_difference<K>(at - start.count) }
+  claim before ask_source<K>(_, _, _) { call_receiver<K> never failed }
+  claim if succeeds { handover.has_noted_since(start) and nothing_has_failed<K>() }
+  claim if succeeds { handover.has_seen(start, @side, result.rows, earlier.rows) }
+
   var run = Run<K> {}
   while @head is some(head) and head.key == key {
     invariant @has_asked_since(old self)
     invariant @is_sound() and run.is_sound(max_kept) and @column_count == old @column_count
+    invariant handover.has_noted_since(start) and nothing_has_failed<K>()
+    invariant handover.has_seen(start, @side, run.rows, earlier.rows)
 
     row = @head.take() else panic("the loop has just seen this row")
-    handover.see_row(@side, row, run.group, earlier.group, receive)
+    handover.see_row(@side, row, run, earlier, receive)
     @taken = proof_only(@taken + [row])
     run.rows = proof_only(run.rows + [row])
     run.group.count += 1

@@ -16,14 +16,8 @@ fn take_from(
   max_kept: Size,
   edit rows: Deque<Row<Int>>,
 ) -> Group<Int> {
-  cursor.take_run(
-    key,
-    max_kept,
-    _ => rows.pop_front(),
-    Run {},
-    Handover { wanted: :nothing },
-    _ => {},
-  ).group
+  var handover = Handover<Int> { wanted: :nothing }
+  cursor.take_run(key, max_kept, _ => rows.pop_front(), Run {}, edit handover, _ => {}).group
 }
 
 test "a group counts all of a key's rows, and keeps the first few" {

@@ -12,6 +12,8 @@ part example_lemmas
 part meaning
 part printing
 part reading
+part receiving
+part receiving_lemmas
 part report
 part source
 part tally
@@ -57,14 +59,14 @@ pub fn compare<K: Ordered + Key + Copy + Owned, E>(
 
   var left = Cursor<K> { side: :left, column_count: columns.size }
   var right = Cursor<K> { side: :right, column_count: columns.size }
-  handover = Handover { wanted: :nothing }
+  var handover = Handover<K> { wanted: :nothing }
   walk(
     columns,
     edit left,
     edit right,
     _ => next_left(),
     _ => next_right(),
-    handover,
+    edit handover,
     _ => {},
     options,
   )
@@ -96,14 +98,14 @@ pub fn compare_lists<K: Ordered + Key + Copy + Owned>(
 
   var left_cursor = Cursor<K> { side: :left, column_count: columns.size }
   var right_cursor = Cursor<K> { side: :right, column_count: columns.size }
-  handover = Handover { wanted: :nothing }
+  var handover = Handover<K> { wanted: :nothing }
   walk(
     columns,
     edit left_cursor,
     edit right_cursor,
     at => row_at(left, at),
     at => row_at(right, at),
-    handover,
+    edit handover,
     _ => {},
     options,
   )
@@ -123,16 +125,48 @@ pub fn compare_with_receiver<K: Ordered + Key + Copy + Owned, E>(
   options: Options = Options {},
   with_tolerated: Bool = false,
 ) -> Report<K> fails OutOfOrder<K> | WrongWidth<K> | E {
+  // The claims of `compare` hold here too.
+  claim before ask_source<K>(side, at, _) { is_next_request<K>(side, at) }
+  claim every lefts: List<Row<K>> {
+    every rights: List<Row<K>> {
+      if source_holds(:left, lefts) and source_holds(:right, rights) {
+        (if succeeds { result.is_sound_for(columns, lefts, rights, options) })
+          and (if fails OutOfOrder(refusal) { refusal.is_true_of(on(refusal.side, lefts, rights)) })
+          and (if fails WrongWidth(refusal) {
+            refusal.is_true_of(columns, on(refusal.side, lefts, rights))
+          })
+          // Every difference has been handed over once, as what it is, and nothing else has.
+          and (if succeeds {
+            every handed: List<Difference<K>> {
+              if was_handed(handed) {
+                are_all_differences(handed, columns, lefts, rights, with_tolerated)
+                  and result.is_sum_of(handed)
+              }
+            }
+          })
+      }
+    }
+  }
+
+  // The differences are numbered in order. None follows a failure, and the receiver's own stops the
+  // comparison.
+  claim before call_receiver<K>(at, _, _) { is_next_difference<K>(at) }
+  claim before ask_source<K>(_, _, _) { call_receiver<K> never failed }
+  claim if succeeds { call_receiver<K> never failed }
+
   var left = Cursor<K> { side: :left, column_count: columns.size }
   var right = Cursor<K> { side: :right, column_count: columns.size }
-  handover = Handover { wanted: if with_tolerated { :faults_and_tolerated } else { :faults } }
+  var handover = Handover<K> {
+    wanted: if with_tolerated { :faults_and_tolerated } else { :faults },
+  }
+
   walk(
     columns,
     edit left,
     edit right,
     _ => next_left(),
     _ => next_right(),
-    handover,
+    edit handover,
     receive,
     options,
   )
@@ -147,16 +181,40 @@ pub fn compare_lists_with_receiver<K: Ordered + Key + Copy + Owned, E>(
   options: Options = Options {},
   with_tolerated: Bool = false,
 ) -> Report<K> fails OutOfOrder<K> | WrongWidth<K> | E {
+  // The claims of `compare_lists` hold here too.
+  claim if succeeds { result.is_sound_for(columns, left, right, options) }
+  claim if fails OutOfOrder(refusal) { refusal.is_true_of(on(refusal.side, left, right)) }
+  claim if fails WrongWidth(refusal) { refusal.is_true_of(columns, on(refusal.side, left, right)) }
+
+  // Every difference has been handed over once, as what it is, and nothing else has.
+  claim if succeeds {
+    every handed: List<Difference<K>> {
+      if was_handed(handed) {
+        are_all_differences(handed, columns, left, right, with_tolerated)
+          and result.is_sum_of(handed)
+      }
+    }
+  }
+
+  // The differences are numbered in order. None follows a failure, and the receiver's own stops the
+  // comparison.
+  claim before call_receiver<K>(at, _, _) { is_next_difference<K>(at) }
+  claim before ask_source<K>(_, _, _) { call_receiver<K> never failed }
+  claim if succeeds { call_receiver<K> never failed }
+
   var left_cursor = Cursor<K> { side: :left, column_count: columns.size }
   var right_cursor = Cursor<K> { side: :right, column_count: columns.size }
-  handover = Handover { wanted: if with_tolerated { :faults_and_tolerated } else { :faults } }
+  var handover = Handover<K> {
+    wanted: if with_tolerated { :faults_and_tolerated } else { :faults },
+  }
+
   walk(
     columns,
     edit left_cursor,
     edit right_cursor,
     at => row_at(left, at),
     at => row_at(right, at),
-    handover,
+    edit handover,
     receive,
     options,
   )
@@ -172,13 +230,15 @@ fn walk<K: Ordered + Copy + Owned, E>(
   edit right: Cursor<K>,
   next_left: fn(Size) -> Row<K>? fails E,
   next_right: fn(Size) -> Row<K>? fails E,
-  handover: Handover,
+  edit handover: Handover<K>,
   receive: fn(Difference<K>) fails E,
   options: Options,
 ) -> Report<K> {
   spec left_start = Cursor<K> { side: :left, column_count: columns.size }
   spec right_start = Cursor<K> { side: :right, column_count: columns.size }
   proved require identical(left, left_start) and identical(right, right_start)
+  spec handover_start = old handover
+  proved require handover.count == 0 and handover.handed.size == 0
 
   // The cursors have been given just what the sources hold.
   claim before ask_source<K>(side, at, _) { is_next_request<K>(side, at) }
@@ -198,6 +258,13 @@ fn walk<K: Ordered + Copy + Owned, E>(
   claim if succeeds { result.shows_real_changes(left.given, right.given) } by {
     true_report_shows_real_changes(result, columns, left.given, right.given, options)
   }
+
+  // The receiver has been handed every difference, and nothing else.
+  claim before call_receiver<K>(at, _, _) { is_next_difference<K>(at) }
+  claim before ask_source<K>(_, _, _) { call_receiver<K> never failed }
+  claim if succeeds { call_receiver<K> never failed }
+  claim if succeeds { handover.has_noted_since(handover_start) }
+  claim if succeeds { handover.describes(result, columns, left.given, right.given) }
 
   // A refusal names the row that's at fault, and nothing more is read from its source.
   claim if fails OutOfOrder(refusal) {
@@ -222,15 +289,24 @@ fn walk<K: Ordered + Copy + Owned, E>(
     invariant tally.describes(columns, left.taken, right.taken, options)
     invariant left.is_beyond(left.taken) and left.is_beyond(right.taken)
     invariant right.is_beyond(left.taken) and right.is_beyond(right.taken)
+    invariant handover.has_noted_since(handover_start) and nothing_has_failed<K>()
+    invariant handover.describes(tally.report, columns, left.taken, right.taken)
 
     spec before = (tally, left.taken, right.taken)
-    left_run = left.take_run(key, max_kept, next_left, no_rows, handover, receive)
-    right_run = right.take_run(key, max_kept, next_right, left_run, handover, receive)
+    spec start = handover
+    left_run = left.take_run(key, max_kept, next_left, no_rows, edit handover, receive)
+    spec after_left = handover
+    right_run = right.take_run(key, max_kept, next_right, left_run, edit handover, receive)
 
+    spec after_right = handover
     spec added = (left_run.rows, right_run.rows)
     found = tally.add(key, left_run, right_run, handover.wanted)
     proof tallies_new_key(before.0, tally, key, before.1, before.2, added.0, added.1)
-    if found is some(difference) { receive(difference) }
+    if found is some(difference) { handover.send(difference, receive) }
+    proof handover_describes_new_key(
+      start, after_left, after_right, handover, found, before.0.report, tally.report, columns, key,
+      before.1, before.2, added.0, added.1,
+    )
   }
 
   tally.finish()

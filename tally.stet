@@ -45,6 +45,17 @@ fn Tally.add<K: Owned + Copy + Ordered>(
   proved require all_have(key, left_run.rows) and all_have(key, right_run.rows)
   proved require @report.columns.size == @columns.size and @combinations.is_sound()
   claim @has_added(old self, key, (old left_run).rows, (old right_run).rows)
+  spec lefts = (old left_run).rows
+  spec rights = (old right_run).rows
+  claim if wanted != :nothing {
+    are_made_by(
+      duplicates_among(lefts, rights) + as_list(result),
+      @columns,
+      lefts,
+      rights,
+      wanted == :faults_and_tolerated,
+    )
+  }
 
   left = take left_run.group
   right = take right_run.group
@@ -91,6 +102,9 @@ inline fn Tally.add_pair<K: Owned + Copy>(
   claim @combinations.is_sound()
   claim identical(@combinations.changes, old @combinations.changes + changes_in(@columns, [pair]))
   claim have_added(@report.columns, old @report.columns, @columns, [pair], @options)
+  claim if wanted != :nothing {
+    are_made_by_pair(as_list(result), @columns, pair, wanted == :faults_and_tolerated)
+  }
 
   (changed, tolerated) = compare_cells(@columns, pair, edit @report.columns, @options, wanted)
   if changed.is_empty() {
@@ -125,6 +139,7 @@ fn compare_cells<K: Owned + Copy>(
 ) -> (List<Size>, List<Size>) {
   proved require summaries.size == columns.size
   claim result.0 == positions_changed(columns.size, columns, pair)
+  claim if wanted != :nothing { result.1 == positions_tolerated(columns.size, columns, pair) }
   claim result.0.is_empty() == not differs(columns, pair.left, pair.right)
   claim every at in 0..columns.size {
     summaries[at].has_added((old summaries)[at], at, columns, pair, options)
@@ -133,6 +148,10 @@ fn compare_cells<K: Owned + Copy>(
   var changed_positions = List<Size>(), tolerated_positions = List<Size>()
   for at, column in columns {
     invariant changed_positions == positions_changed(at, columns, pair)
+    invariant if wanted != :nothing {
+      tolerated_positions == positions_tolerated(at, columns, pair)
+    }
+
     invariant every done in 0..at {
       summaries[done].has_added((old summaries)[done], done, columns, pair, options)
     }
