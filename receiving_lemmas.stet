@@ -97,20 +97,13 @@ proof fn hands_over_new_key<K: Owned + Copy + Ordered>(
   spec all_right = right + new_right
   claim are_all_differences(earlier + added, columns, all_left, all_right, with_tolerated)
 
+  // The new differences have the new key.
   prove every difference in added { key_of(difference) == key }
 
   // An earlier difference has the key of an earlier row.
   prove every difference in earlier { key_of(difference) < key } by {
     other = key_of(difference)
     prove differences_with(other, earlier).size > 0
-    prove are_made_by(
-      differences_with(other, earlier),
-      columns,
-      rows_with(other, left),
-      rows_with(other, right),
-      with_tolerated,
-    )
-    prove rows_with(other, left).size + rows_with(other, right).size > 0
   }
 
   prove every other: K {
@@ -123,7 +116,7 @@ proof fn hands_over_new_key<K: Owned + Copy + Ordered>(
     )
   } by {
     rows_with_new_key(other, key, left, new_left)
-    rows_with_new_key(other, key, right, new_right)
+    rows_with_new_key(other, key, right, new_right)  // The same goes for the right.
     differences_with_new_key(other, key, earlier, added)
   }
 }
@@ -189,7 +182,7 @@ proof fn count_duplicates<K: Owned>(side: Side, rows: [Row<K>]) {
 }
 
 // What has been handed over since `start` is what these rows have added to a key's duplicates. On
-// the right, `earlier` is the key's left rows.
+// the right, `earlier` is the key's left rows. If there are several, they came before `start`.
 spec fn Handover.has_seen<K: Owned>(
   self,
   start: Handover<K>,

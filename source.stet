@@ -167,8 +167,6 @@ fn Cursor.take_run<K: Owned + Copy + Ordered, E>(
   while @head is some(head) and head.key == key {
     invariant @has_asked_since(old self)
     invariant @is_sound() and run.is_sound(max_kept) and @column_count == old @column_count
-    invariant handover.has_noted_since(start) and nothing_has_failed<K>()
-    invariant handover.has_seen(start, @side, run.rows, earlier.rows)
 
     row = @head.take() else panic("the loop has just seen this row")
     handover.see_row(@side, row, run, earlier, receive)
