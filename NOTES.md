@@ -1,7 +1,10 @@
 # Notes
 
 ## Open questions
-None.
+- How many runs should a report list? The ticket asks for a line for each run, but a million rows can
+  have 333,333 runs, and keeping them all would break rule 7. So runs are examples like any others:
+  each side lists its longest `max_examples` (3 by default), and counts the rest. Should they have a
+  limit of their own instead?
 
 ## Rules that must always hold
 1. Every row of both sources is counted exactly once: as equal, changed, unmatched or sharing a
@@ -24,6 +27,10 @@ None.
     over exactly once, as what it is, so the differences add up to the report's counts. No other row
     has, except tolerated pairs that I asked for.
 11. A receiver that doesn't fail never changes the report or the refusal.
+12. A run that's shown is real and whole, so I can safely load that range again. Its source has exactly
+    that many rows from its first key to its last, all unmatched, and no unmatched row just before or
+    after them.
+13. The first run shown for a side is as long as any that it has.
 
 ## Other rules
 - A number is an optional sign, ASCII digits with an optional point, and an optional exponent that
@@ -39,8 +46,9 @@ None.
 - Two empty sources are intact. Sources with a duplicate key never are, even if they're identical.
 - With no columns, only the keys are compared. Column names are only labels, and may be repeated.
 - If both sources have a fault, the first one that the walk reaches is named.
-- A printed list of unmatched rows or duplicate keys that's cut short ends with how many are left out,
-  as in `and 2 more` or `and 1,500 more keys`. If none is listed, its section is left out.
+- A printed list of unmatched rows, runs or duplicate keys that's cut short ends with how many are left
+  out, as in `and 2 more`, `and 1 more run` or `and 1,500 more keys`. If none is listed, its section is
+  left out.
 - Letters are taken as a reader sees them in print, so an accent after a control character is escaped.
   A newline and U+0301 read `\n\u{301}`.
 - The demo refuses a file whose header lacks one of its columns, even an empty file. It ignores any
