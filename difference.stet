@@ -31,14 +31,14 @@ type Handover<K: Owned> {
   handed: ProofOnly<List<Difference<K>>> = proof_only([]),
 }
 
-// Hands over the rows that `row` shows to be duplicates, if any. It's about to join the run `own`.
+// Hands over the rows that `row` shows to be duplicates, if any. It's about to join `own`.
 // A key's left rows are all taken first, so on the right they're in `earlier`.
 fn Handover.see_row<K: Owned + Copy, E>(
   edit self,
   side: Side,
   row: Row<K>,
-  own: Run<K>,
-  earlier: Run<K>,
+  own: KeyRows<K>,
+  earlier: KeyRows<K>,
   receive: fn(Difference<K>) fails E,
 ) {
   proved require @count == @handed.size and own.has_first_row() and earlier.has_first_row()

@@ -18,7 +18,7 @@ spec fn Handover.describes<K: Owned + Copy + Ordered>(
   }
 }
 
-spec fn Run.has_first_row(self) -> Bool {
+spec fn KeyRows.has_first_row(self) -> Bool {
   @group.count == @rows.size
     and if @rows.size > 0 {
       @group.first_rows.size > 0 and identical(@group.first_rows[0], @rows[0])

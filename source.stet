@@ -42,27 +42,30 @@ WrongWidth<K: Shown + Copy> is Shown {
 pub data Group<K> { count: Size = 0, first_rows: List<Row<K>> = [] }
 
 // A group, and for proofs, all the rows that it stands for.
-type Run<K: Owned> { group: Group<K> = Group {}, rows: ProofOnly<List<Row<K>>> = proof_only([]) }
+type KeyRows<K: Owned> {
+  group: Group<K> = Group {},
+  rows: ProofOnly<List<Row<K>>> = proof_only([]),
+}
 
-spec fn Run.is_sound(self, max_kept: Size) -> Bool {
+spec fn KeyRows.is_sound(self, max_kept: Size) -> Bool {
   @group.count == @rows.size and identical(@group.first_rows, @rows[..min(@rows.size, max_kept)])
 }
 
-// A position in a source. It reads one row ahead, to find where a run of equal keys ends.
+// A position in a source. It reads one row ahead, to find where a key's rows end.
 type Cursor<K: Owned> {
   side: Side,
   column_count: Size,
   rows_read: Size = 0,
-  // The first row that isn't in a run yet, or none if the source has ended.
+  // The first row that isn't in a group yet, or none if the source has ended.
   head: Row<K>? = none,
   // Every row that the source has returned, and whether it has returned none.
   given: ProofOnly<List<Row<K>>> = proof_only([]),
   has_ended: ProofOnly<Bool> = proof_only(false),
-  // The rows that are in runs.
+  // The rows that are in groups.
   taken: ProofOnly<List<Row<K>>> = proof_only([]),
 }
 
-// The rows so far are fit to compare, and none has been lost on its way into a run.
+// The rows so far are fit to compare, and none has been lost on its way into a group.
 spec fn Cursor.is_sound<K: Owned + Ordered>(self) -> Bool {
   @rows_read == @given.size
     and is_ascending(@given)
@@ -113,17 +116,17 @@ spec fn Cursor.stopped_at_width<K: Owned + Ordered>(self, refusal: WrongWidth<K>
 }
 
 // Takes the rows at the cursor that have this key, of which there may be none. Duplicates are
-// handed over as they pass, since few are kept. On the right, `earlier` is the left's run for this
-// key.
-fn Cursor.take_run<K: Owned + Copy + Ordered, E>(
+// handed over as they pass, since few are kept. On the right, `earlier` has the left's rows for
+// this key.
+fn Cursor.take_key<K: Owned + Copy + Ordered, E>(
   edit self,
   key: K,
   max_kept: Size,
   next_row: fn(Size) -> Row<K>? fails E,
-  earlier: Run<K>,
+  earlier: KeyRows<K>,
   edit handover: Handover<K>,
   receive: fn(Difference<K>) fails E,
-) -> Run<K> {
+) -> KeyRows<K> {
   proved require @is_sound() and max_kept >= 1
   proved require if @head is some(head) { key <= head.key }
   proved require handover.count == handover.handed.size
@@ -140,7 +143,7 @@ fn Cursor.take_run<K: Owned + Copy + Ordered, E>(
   claim if (old self).has_read(next_row) { @has_read(next_row) }
   claim if succeeds { @has_asked_since(old self) }
 
-  // The run has the rows that have left the cursor, which are all that have the key.
+  // The result has the rows that have left the cursor, which are all that have the key.
   claim if succeeds { @is_sound() and result.is_sound(max_kept) }
   claim if succeeds { identical(@taken, old @taken + result.rows) }
   claim if succeeds {
@@ -163,17 +166,17 @@ fn Cursor.take_run<K: Owned + Copy + Ordered, E>(
   claim if succeeds { handover.has_noted_since(start) and nothing_has_failed<K>() }
   claim if succeeds { handover.has_seen(start, @side, result.rows, earlier.rows) }
 
-  var run = Run<K> {}
+  var own = KeyRows<K> {}
   while @head is some(head) and head.key == key {
     invariant @has_asked_since(old self)
-    invariant @is_sound() and run.is_sound(max_kept) and @column_count == old @column_count
+    invariant @is_sound() and own.is_sound(max_kept) and @column_count == old @column_count
 
     row = @head.take() else panic("the loop has just seen this row")
-    handover.see_row(@side, row, run, earlier, receive)
+    handover.see_row(@side, row, own, earlier, receive)
     @taken = proof_only(@taken + [row])
-    run.rows = proof_only(run.rows + [row])
-    run.group.count += 1
-    if run.group.first_rows.size < max_kept { run.group.first_rows.push(row) }
+    own.rows = proof_only(own.rows + [row])
+    own.group.count += 1
+    if own.group.first_rows.size < max_kept { own.group.first_rows.push(row) }
 
     @read_head(next_row)
     if @head is some(next) and next.key < key {
@@ -181,7 +184,7 @@ fn Cursor.take_run<K: Owned + Copy + Ordered, E>(
     }
   }
 
-  run
+  own
 }
 
 fn Cursor.read_head<K: Owned + Copy, E>(edit self, next_row: fn(Size) -> Row<K>? fails E) {

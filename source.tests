@@ -17,7 +17,7 @@ fn take_from(
   edit rows: Deque<Row<Int>>,
 ) -> Group<Int> {
   var handover = Handover<Int> { wanted: :nothing }
-  cursor.take_run(key, max_kept, _ => rows.pop_front(), Run {}, edit handover, _ => {}).group
+  cursor.take_key(key, max_kept, _ => rows.pop_front(), KeyRows {}, edit handover, _ => {}).group
 }
 
 test "a group counts all of a key's rows, and keeps the first few" {

@@ -278,7 +278,7 @@ fn walk<K: Ordered + Copy + Owned, E>(
 
   var tally = Tally<K>.new(columns, options)
   max_kept = max(options.max_examples, 1)  // Pairing needs a row, even if examples don't.
-  no_rows = Run<K> {}
+  no_rows = KeyRows<K> {}
 
   left.read_head(next_left)
   right.read_head(next_right)
@@ -294,13 +294,13 @@ fn walk<K: Ordered + Copy + Owned, E>(
 
     spec before = (tally, left.taken, right.taken)
     spec start = handover
-    left_run = left.take_run(key, max_kept, next_left, no_rows, edit handover, receive)
+    on_left = left.take_key(key, max_kept, next_left, no_rows, edit handover, receive)
     spec after_left = handover
-    right_run = right.take_run(key, max_kept, next_right, left_run, edit handover, receive)
+    on_right = right.take_key(key, max_kept, next_right, on_left, edit handover, receive)
 
     spec after_right = handover
-    spec added = (left_run.rows, right_run.rows)
-    found = tally.add(key, left_run, right_run, handover.wanted)
+    spec added = (on_left.rows, on_right.rows)
+    found = tally.add(key, on_left, on_right, handover.wanted)
     proof tallies_new_key(before.0, tally, key, before.1, before.2, added.0, added.1)
     if found is some(difference) { handover.send(difference, receive) }
     proof handover_describes_new_key(

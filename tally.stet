@@ -35,18 +35,18 @@ fn Tally.new<K: Owned + Copy + Ordered>(columns: [Column], options: Options) -> 
 fn Tally.add<K: Owned + Copy + Ordered>(
   edit self,
   key: K,
-  take left_run: Run<K>,
-  take right_run: Run<K>,
+  take on_left: KeyRows<K>,
+  take on_right: KeyRows<K>,
   wanted: Wanted,
 ) -> Difference<K>? {
   spec max_kept = max((old @options).max_examples, 1)
-  proved require left_run.is_sound(max_kept) and right_run.is_sound(max_kept)
-  proved require left_run.rows.size + right_run.rows.size > 0
-  proved require all_have(key, left_run.rows) and all_have(key, right_run.rows)
+  proved require on_left.is_sound(max_kept) and on_right.is_sound(max_kept)
+  proved require on_left.rows.size + on_right.rows.size > 0
+  proved require all_have(key, on_left.rows) and all_have(key, on_right.rows)
   proved require @report.columns.size == @columns.size and @combinations.is_sound()
-  claim @has_added(old self, key, (old left_run).rows, (old right_run).rows)
-  spec lefts = (old left_run).rows
-  spec rights = (old right_run).rows
+  claim @has_added(old self, key, (old on_left).rows, (old on_right).rows)
+  spec lefts = (old on_left).rows
+  spec rights = (old on_right).rows
   claim if wanted != :nothing {
     are_made_by(
       duplicates_among(lefts, rights) + as_list(result),
@@ -57,8 +57,8 @@ fn Tally.add<K: Owned + Copy + Ordered>(
     )
   }
 
-  left = take left_run.group
-  right = take right_run.group
+  left = take on_left.group
+  right = take on_right.group
   @report.left.rows += left.count
   @report.right.rows += right.count
 
