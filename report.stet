@@ -14,6 +14,12 @@ pub data Report<K: Owned> {
   combination_count: Size,
   unmatched_left_examples: List<Row<K>>,
   unmatched_right_examples: List<Row<K>>,
+  // The longest first. A tie goes to the one with the lower keys.
+  left_runs: List<Run<K>>,
+  right_runs: List<Run<K>>,
+  // How many runs each source has, including those that aren't listed.
+  left_run_count: Size,
+  right_run_count: Size,
   duplicate_examples: List<Duplicate<K>>,
   // How many different keys are repeated in one source or both, including those that aren't listed.
   duplicate_key_count: Size,
@@ -58,6 +64,10 @@ pub data Combination<K: Owned> {
 pub type Pair<K: Owned> = Frozen<PairedRows<K>>
 
 pub data PairedRows<K> { key: K, left: List<Cell>, right: List<Cell> }
+
+// Two or more rows that follow one another in their source and are all unmatched, taken as far as
+// that goes in both directions. Rows that only the other source has may lie between its keys.
+pub data Run<K> { first_key: K, last_key: K, row_count: Size }
 
 // A key that's repeated in one source or both, and the rows that each has for it.
 pub data Duplicate<K> { key: K, left: Group<K>, right: Group<K> }

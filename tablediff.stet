@@ -15,11 +15,12 @@ part reading
 part receiving
 part receiving_lemmas
 part report
+part runs
 part source
 part tally
 
 pub data Options {
-  // The most examples in each of a report's lists.
+  // The most examples in each of a report's lists, including its lists of runs.
   max_examples: Size = 3,
   // The most combinations of changed columns that a report lists.
   max_combinations: Size = 10,

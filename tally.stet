@@ -5,9 +5,11 @@ part of tablediff
 type Tally<K: Owned> {
   columns: List<Column>,
   options: Options,
-  // Its combinations are only filled in by `finish`.
+  // Its combinations and runs are only filled in by `finish`.
   report: Report<K>,
   combinations: CombinationTally<K>,
+  left_runs: RunTally<K>,
+  right_runs: RunTally<K>,
 }
 
 fn Tally.new<K: Owned + Copy + Ordered>(columns: [Column], options: Options) -> Tally<K> {
@@ -21,13 +23,24 @@ fn Tally.new<K: Owned + Copy + Ordered>(columns: [Column], options: Options) -> 
     combination_count: 0,
     unmatched_left_examples: [],
     unmatched_right_examples: [],
+    left_runs: [],
+    right_runs: [],
+    left_run_count: 0,
+    right_run_count: 0,
     duplicate_examples: [],
     duplicate_key_count: 0,
   }
 
   // No key is repeated yet, so the list that `counts_duplicate_keys` asks for is the empty one.
   prove (KeyList<K> { keys: [] }).is_just_the_repeated([], [])
-  Tally { columns, options, report, combinations: CombinationTally { options } }
+  Tally {
+    columns,
+    options,
+    report,
+    combinations: CombinationTally { options },
+    left_runs: RunTally { max_listed: options.max_examples },
+    right_runs: RunTally { max_listed: options.max_examples },
+  }
 }
 
 // Counts all the rows that the two sources have for one key. Returns the difference that they make,
@@ -61,6 +74,10 @@ fn Tally.add<K: Owned + Copy + Ordered>(
   right = take on_right.group
   @report.left.rows += left.count
   @report.right.rows += right.count
+
+  is_unmatched = left.count + right.count == 1
+  if left.count > 0 { @left_runs.add(key, is_unmatched) }
+  if right.count > 0 { @right_runs.add(key, is_unmatched) }
 
   if left.count > 1 or right.count > 1 {
     @report.left.duplicate += left.count
@@ -176,12 +193,14 @@ fn compare_cells<K: Owned + Copy>(
   (changed_positions, tolerated_positions)
 }
 
-fn Tally.finish<K: Owned + Copy>(take self) -> Report<K> {
+fn Tally.finish<K: Owned + Copy + Ordered>(take self) -> Report<K> {
   proved require @combinations.is_sound()
 
   var report = take @report
   report.combination_count = @combinations.counts.size
   report.combinations = @combinations.commonest(@columns)
+  (report.left_runs, report.left_run_count) = @left_runs.finish()
+  (report.right_runs, report.right_run_count) = @right_runs.finish()
   report
 }
 

@@ -4,7 +4,7 @@
 
 import tablediff {
   Cell, Column, ColumnSummary, Combination, Counts, Difference, Duplicate, Group, Options,
-  OutOfOrder, Pair, PairedRows, Report, Row,
+  OutOfOrder, Pair, PairedRows, Report, Row, Run,
 }
 
 // There are few keys and values, so that they often coincide.
@@ -88,6 +88,27 @@ fn group_of(rows: [Row<Int>], key: Int, few: Size) -> Group<Int> {
   Group { count: with_key(rows, key).size, first_rows: with_key(rows, key).first_items(few) }
 }
 
+// Tries every stretch of two or more rows. The sort is stable, so a tie keeps the lower keys first.
+fn runs_in(rows: [Row<Int>], others: [Row<Int>]) -> List<Run<Int>> {
+  unmatched = unmatched_in(rows, others)
+  is_unmatched = rows.map(row => unmatched.has(row))
+
+  var runs = List<Run<Int>>()
+  for first in 0..rows.size {
+    for last in first + 1..rows.size {
+      goes_further = is_unmatched.get(first - 1) == true or is_unmatched.get(last + 1) == true
+      if goes_further or is_unmatched[first..last + 1].has(false) { continue }
+      runs.push(Run {
+        first_key: rows[first].key,
+        last_key: rows[last].key,
+        row_count: last + 1 - first,
+      })
+    }
+  }
+
+  runs.sorted_by(run => -run.row_count)
+}
+
 fn model(left: [Row<Int>], right: [Row<Int>], options: Options) -> Report<Int> {
   few = options.max_examples
   pairs = pairs_of(left, right)
@@ -124,6 +145,10 @@ fn model(left: [Row<Int>], right: [Row<Int>], options: Options) -> Report<Int> {
     combination_count: combinations.size,
     unmatched_left_examples: unmatched_in(left, right).first_items(few),
     unmatched_right_examples: unmatched_in(right, left).first_items(few),
+    left_runs: runs_in(left, right).first_items(few),
+    right_runs: runs_in(right, left).first_items(few),
+    left_run_count: runs_in(left, right).size,
+    right_run_count: runs_in(right, left).size,
     duplicate_examples: repeated_keys.first_items(few).map(key => Duplicate {
       key,
       left: group_of(left, key, few),
@@ -246,6 +271,34 @@ test "it agrees with the model on a copy with a few changes" (
   }
 
   expect_agreement(left, right, Options { max_examples, max_combinations })
+}
+
+type Copies = Int where 0 <= it <= 2
+
+// A few keys in a row that are only on one side, and then one with any number of rows on each.
+data Stretch { is_left: Bool, length: Limit, left_copies: Copies, right_copies: Copies }
+
+fn null_row(key: Int) -> Row<Int> { Row { key, cells: List.filled(names.size, none) } }
+
+// The other tests have too few keys for a source to have more runs than are kept.
+test "it agrees with the model on sources with many runs" (
+  stretches: [Stretch],
+  max_examples: Limit,
+) {
+  var left = List<Row<Int>>(), right = List<Row<Int>>(), key = 0
+  for stretch in stretches {
+    edit own = if stretch.is_left { left } else { right }
+    for _ in 0..stretch.length {
+      own.push(null_row(key))
+      key += 1
+    }
+
+    left.grow_by(stretch.left_copies, null_row(key))
+    right.grow_by(stretch.right_copies, null_row(key))
+    key += 1
+  }
+
+  expect_agreement(left, right, Options { max_examples })
 }
 
 test "unsorted rows are refused, and the first key that's out of order is named" (
