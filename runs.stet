@@ -11,11 +11,8 @@ type RunTally<K: Owned> {
   kept: List<Run<K>> = [],
 }
 
-// Takes in a key that this source has.
-fn RunTally.add<K: Owned + Copy + Ordered>(edit self, key: K, is_unmatched: Bool) {
-  if not is_unmatched {
-    @end_run()
-  } else if edit @open is some(run) {
+fn RunTally.add_unmatched<K: Owned + Copy>(edit self, take key: K) {
+  if edit @open is some(run) {
     run.last_key = key
     run.row_count += 1
   } else {
@@ -23,7 +20,9 @@ fn RunTally.add<K: Owned + Copy + Ordered>(edit self, key: K, is_unmatched: Bool
   }
 }
 
-fn RunTally.end_run<K: Owned + Copy + Ordered>(edit self) {
+// It's inline, and looks before it takes, because nearly every row calls it with no run to end.
+inline fn RunTally.end_run<K: Owned + Copy + Ordered>(edit self) {
+  if @open is none { return }
   run = @open.take() else return
   if run.row_count < 2 { return }
 

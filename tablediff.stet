@@ -301,12 +301,13 @@ fn walk<K: Ordered + Copy + Owned, E>(
 
     spec after_right = handover
     spec added = (on_left.rows, on_right.rows)
+    spec new_key = key
     found = tally.add(key, on_left, on_right, handover.wanted)
-    proof tallies_new_key(before.0, tally, key, before.1, before.2, added.0, added.1)
+    proof tallies_new_key(before.0, tally, new_key, before.1, before.2, added.0, added.1)
     if found is some(difference) { handover.send(difference, receive) }
     proof handover_describes_new_key(
-      start, after_left, after_right, handover, found, before.0.report, tally.report, columns, key,
-      before.1, before.2, added.0, added.1,
+      start, after_left, after_right, handover, found, before.0.report, tally.report, columns,
+      new_key, before.1, before.2, added.0, added.1,
     )
   }
 

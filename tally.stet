@@ -47,7 +47,7 @@ fn Tally.new<K: Owned + Copy + Ordered>(columns: [Column], options: Options) -> 
 // if it's wanted, unless they're duplicates, which were handed over as they were read.
 fn Tally.add<K: Owned + Copy + Ordered>(
   edit self,
-  key: K,
+  take key: K,
   take on_left: KeyRows<K>,
   take on_right: KeyRows<K>,
   wanted: Wanted,
@@ -57,7 +57,7 @@ fn Tally.add<K: Owned + Copy + Ordered>(
   proved require on_left.rows.size + on_right.rows.size > 0
   proved require all_have(key, on_left.rows) and all_have(key, on_right.rows)
   proved require @report.columns.size == @columns.size and @combinations.is_sound()
-  claim @has_added(old self, key, (old on_left).rows, (old on_right).rows)
+  claim @has_added(old self, old key, (old on_left).rows, (old on_right).rows)
   spec lefts = (old on_left).rows
   spec rights = (old on_right).rows
   claim if wanted != :nothing {
@@ -75,25 +75,27 @@ fn Tally.add<K: Owned + Copy + Ordered>(
   @report.left.rows += left.count
   @report.right.rows += right.count
 
-  is_unmatched = left.count + right.count == 1
-  if left.count > 0 { @left_runs.add(key, is_unmatched) }
-  if right.count > 0 { @right_runs.add(key, is_unmatched) }
-
   if left.count > 1 or right.count > 1 {
     @report.left.duplicate += left.count
     @report.right.duplicate += right.count
     @report.duplicate_key_count += 1
+    if left.count > 0 { @left_runs.end_run() }
+    if right.count > 0 { @right_runs.end_run() }
     offer(edit @report.duplicate_examples, Duplicate { key, left, right }, @options)
     none
   } else if right.count == 0 {
     @report.left.unmatched += 1
+    @left_runs.add_unmatched(key)
     offer(edit @report.unmatched_left_examples, left.first_rows[0], @options)
     if wanted == :nothing { none } else { :unmatched(:left, left.first_rows[0]) }
   } else if left.count == 0 {
     @report.right.unmatched += 1
+    @right_runs.add_unmatched(key)
     offer(edit @report.unmatched_right_examples, right.first_rows[0], @options)
     if wanted == :nothing { none } else { :unmatched(:right, right.first_rows[0]) }
   } else {
+    @left_runs.end_run()
+    @right_runs.end_run()
     pair = Frozen.of(PairedRows { key, left: only_cells(left), right: only_cells(right) })
     @add_pair(pair, wanted)
   }
