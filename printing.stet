@@ -14,7 +14,9 @@ Report<K: Shown + Copy + Owned> is Shown {
       combinations_section(self),
       section("Changes in each column:", column_examples(@columns)),
       section("Only on the left:", unmatched_lines(@unmatched_left_examples, @left.unmatched)),
+      section("Runs only on the left:", run_lines(@left_runs, @left_run_count)),
       section("Only on the right:", unmatched_lines(@unmatched_right_examples, @right.unmatched)),
+      section("Runs only on the right:", run_lines(@right_runs, @right_run_count)),
       duplicates_section(@duplicate_examples, @duplicate_key_count),
     ]
 
@@ -86,6 +88,18 @@ fn column_examples<K: Shown + Copy + Owned>(columns: [ColumnSummary<K>]) -> List
 fn unmatched_lines<K: Shown + Copy>(rows: [Row<K>], count: Size) -> List<Text> {
   var lines = rows.map(row => "key {literal(row.key)}: {cells_text(row.cells)}")
   if 0 < rows.size < count { lines.push("and {(count - rows.size).with_commas()} more") }
+  lines
+}
+
+fn run_lines<K: Shown + Copy>(runs: [Run<K>], count: Size) -> List<Text> {
+  var lines = runs.map(run => {
+    "keys {literal(run.first_key)} to {literal(run.last_key)}: {rows_phrase(run.row_count)}"
+  })
+
+  if 0 < runs.size < count {
+    lines.push("and {(count - runs.size).with_noun("more run", "more runs")}")
+  }
+
   lines
 }
 

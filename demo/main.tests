@@ -84,6 +84,61 @@ fn expect_to_change_nothing(arguments: Str, reason: Str) {
   expect all_files() == files
 }
 
+test "the samples' one unmatched row isn't printed as a run" with scenarios {
+  with_samples(() => {
+    expect run_command("before.csv after.csv").stdout == """
+      The data differs.
+
+      rows       left  right
+      equal         2      2
+      changed       5      5
+      unmatched     1      0
+      duplicate     1      2
+      total         9      9
+
+      column    changed  tolerated
+      name            3          0
+      email           0          1
+      city            3          0
+      postcode        2          0
+      balance         0          6
+      phone           0          7
+
+      Columns that changed together:
+        name + city: 3 rows
+          key 2: name "Émile Roux" -> "Ã‰mile Roux", city "Orléans" -> "OrlÃ©ans"
+          key 4: name "Zoë Kraus" -> "ZoÃ« Kraus", city "Köln" -> "KÃ¶ln"
+          key 10: name "José Peña" -> "JosÃ© PeÃ±a", city "Málaga" -> "MÃ¡laga"
+        postcode: 2 rows
+          key 1: postcode "0150" -> "150"
+          key 3: postcode "02108" -> "2108"
+
+      Changes in each column:
+        name: 3 rows
+          key 2: "Émile Roux" -> "Ã‰mile Roux"
+          key 4: "Zoë Kraus" -> "ZoÃ« Kraus"
+          key 10: "José Peña" -> "JosÃ© PeÃ±a"
+        city: 3 rows
+          key 2: "Orléans" -> "OrlÃ©ans"
+          key 4: "Köln" -> "KÃ¶ln"
+          key 10: "Málaga" -> "MÃ¡laga"
+        postcode: 2 rows
+          key 1: "0150" -> "150"
+          key 3: "02108" -> "2108"
+
+      Only on the left:
+        key 7: "Gray, Sam", "sam@example.com", "Denver", "80202", "88.00", "555-0107"
+
+      Duplicate keys:
+        key 9: 1 row on the left, 2 on the right
+          left:  "Ida Lund", "ida@example.com", "Bergen", "5003", "12.00", "555-0109"
+          right: "Ida Lund", "ida@example.com", "Bergen", "5003", "12", "5550109"
+          right: "Ida Lund", "ida@example.com", "Bergen", "5003", "12", "5550109"
+
+      """
+  })
+}
+
 test "the samples' differences are written, and the report stays the same" with scenarios {
   with_samples(() => {
     run = run_command("before.csv after.csv out.csv")

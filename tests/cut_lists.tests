@@ -63,6 +63,20 @@ test "thousands of keys have commas" {
   expect "{report_on([], keys + keys)}".ends_with("\n  and 1,500 more keys")
 }
 
+test "a list of runs says how many it leaves out, if it has any" {
+  (max_examples, last_line) = each(
+    (0, "name          0          0"),
+    (3, "  and 1,500 more runs"),
+    (1502, "  and 1 more run"),
+    (1503, "  keys 4507 to 4508: 2 rows"),
+  )
+
+  keys = List.filled_by(3 * 1503, at => at + 1)
+  thirds = keys.filter(key => key % 3 == 0)
+  expect "{report_on(keys, thirds, Options { max_examples })}".lines().last() == last_line
+  expect "{report_on(thirds, keys, Options { max_examples })}".lines().last() == last_line
+}
+
 // How many keys a reader would take there to be: those that are listed, and any "more".
 fn apparent_count(heading: Str, report: Report<Int>) -> Int {
   section(heading, report).sum(line => match line.words().list() {

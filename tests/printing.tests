@@ -40,6 +40,9 @@ test "a report prints its counts, and then its examples" {
       key 5: "Graz", "8"
       and 1 more
 
+    Runs only on the left:
+      keys 5 to 6: 2 rows
+
     Only on the right:
       key 8: "Brno", "6"
 
@@ -76,9 +79,15 @@ test "every example is printed, with the cells of its own source" {
       key 4: "d", "d"
       key 5: "e", "e"
 
+    Runs only on the left:
+      keys 4 to 5: 2 rows
+
     Only on the right:
       key 6: "F", "F"
       key 7: "G", "G"
+
+    Runs only on the right:
+      keys 6 to 7: 2 rows
 
     Duplicate keys:
       key 8: 2 rows on the left, 1 on the right
@@ -134,6 +143,9 @@ test "a copy that only gained rows is printed as differing, with how many aren't
     Only on the right:
       key 2: "Bob"
       and 2 more
+
+    Runs only on the right:
+      keys 2 to 4: 3 rows
     """
 }
 

@@ -1,10 +1,10 @@
-import tablediff { Options, Report, Row, Run }
+import tablediff { Report, Row, Run }
 import ./helpers { exact_columns, rows }
 
 fn rows_of(keys: [Int]) -> List<Row<Int>> { keys.map(key => Row { key, cells: ["a"] }) }
 
-fn report_on(left: [Int], right: [Int], options: Options = Options {}) -> Report<Int> {
-  tablediff.compare_lists(exact_columns(["name"]), rows_of(left), rows_of(right), options)
+fn report_on(left: [Int], right: [Int]) -> Report<Int> {
+  tablediff.compare_lists(exact_columns(["name"]), rows_of(left), rows_of(right))
 }
 
 fn run(first_key: Int, last_key: Int, row_count: Size) -> Run<Int> {
@@ -15,6 +15,17 @@ test "an equal row ends a run, and one unmatched row isn't a run" {
   report = report_on([1, 2, 3, 4, 5, 6, 7, 8, 9, 10], [1, 5, 7, 10])
   expect report.left_runs == [run(2, 4, 3), run(8, 9, 2)] and report.left_run_count == 2
   expect report.right_runs.is_empty() and report.right_run_count == 0
+  expect "{report}".ends_with("""
+    Only on the left:
+      key 2: "a"
+      key 3: "a"
+      key 4: "a"
+      and 3 more
+
+    Runs only on the left:
+      keys 2 to 4: 3 rows
+      keys 8 to 9: 2 rows
+    """)
 }
 
 test "a changed row ends a run, and the longest comes first, and then the lowest" {
@@ -25,11 +36,23 @@ test "a changed row ends a run, and the longest comes first, and then the lowest
   )
 
   expect report.left_runs == [run(70, 90, 3), run(10, 20, 2), run(40, 50, 2)]
+  expect "{report}".ends_with("""
+    Runs only on the left:
+      keys 70 to 90: 3 rows
+      keys 10 to 20: 2 rows
+      keys 40 to 50: 2 rows
+    """)
 }
 
 test "the other source's unmatched rows don't end a run" {
   report = report_on([1, 3, 5], [2, 4, 6])
   expect report.left_runs == [run(1, 5, 3)] and report.right_runs == [run(2, 6, 3)]
+  expect "{report}".split_text("\n\n").map(section => section.lines()[0]).last_items(4) == [
+    "Only on the left:",
+    "Runs only on the left:",
+    "Only on the right:",
+    "Runs only on the right:",
+  ]
 }
 
 test "a duplicate row ends a run, whichever source repeats its key" {
@@ -48,6 +71,19 @@ test "keys needn't be numbers" {
   names: List<Row<Text>> = ["ann", "bo", "cy"].map(key => Row<Text> { key, cells: [] })
   report = tablediff.compare_lists([], names[..1], names)
   expect report.right_runs == [Run<Text> { first_key: "bo", last_key: "cy", row_count: 2 }]
+  expect "{report}".lines().last_items(2)
+    == ["Runs only on the right:", `  keys "bo" to "cy": 2 rows`]
+}
+
+test "a run's keys are escaped like any others" {
+  names = ["Jose\u{301}", "Jos\u{e9}\n"].map(key => Row<Text> { key, cells: [] })
+  expect "{tablediff.compare_lists([], names, [])}".lines().last()
+    == `  keys "Jose\u{301}" to "José\n": 2 rows`
+}
+
+test "a run's count has commas, and its keys don't" {
+  report = report_on(List.filled_by(5000, at => 400_001 + at), [])
+  expect "{report}".ends_with("\nRuns only on the left:\n  keys 400001 to 405000: 5,000 rows")
 }
 
 test "a lost batch is listed first, however many short runs come before or after it" {
