@@ -76,6 +76,8 @@ ascend in that type's order. Text is ordered by its bytes, so in SQL sort it wit
 | `columns` | For each column, the cells that `changed`, those that its rule `tolerated`, and examples. |
 | `combinations` | The commonest sets of columns that changed together, with counts and examples. |
 | `unmatched_left_examples`, `unmatched_right_examples`, `duplicate_examples` | The first few of each. |
+| `left_runs`, `right_runs` | That source's longest [runs](#runs) of unmatched rows. |
+| `left_run_count`, `right_run_count` | How many runs it has, listed or not. |
 | `duplicate_key_count` | How many different keys are duplicates, listed or not. One that's repeated in both sources counts once. |
 
 If a key is repeated in either source, all of its rows in both are duplicates, and none is compared.
@@ -86,6 +88,22 @@ There's no partial report. The call fails with `OutOfOrder` if a key is less tha
 or with `WrongWidth` if a row has too many or too few cells. Both name the source, the row and the
 key. A failure of your own source is passed on. Stet doesn't let one function pass on these failures
 for two types of key, so if you compare such tables side by side, catch them.
+
+### Runs
+A run is two or more rows that follow one another in their source and are all unmatched, taken as far
+as it goes in both directions. So a batch that never loaded shows as one range of keys:
+
+```text
+Runs only on the left:
+  keys 400001 to 405000: 5,000 rows
+```
+
+- A `Run` has a `first_key`, a `last_key` and a `row_count`. Its keys needn't be consecutive, or numbers.
+- An equal, changed or duplicate row of that source ends a run. Rows that only the other source has
+  don't, so the other source may have rows of its own within the range.
+- The longest comes first. Of two that are equally long, the one with the lower keys does.
+- Each side lists up to `max_examples` runs. If it has more, the printed list ends with a line such as
+  `and 2 more runs`, and a higher limit shows them.
 
 ### Keys and cells in print
 In a report or a refusal, text is quoted, and what you couldn't otherwise see is an escape.
@@ -178,6 +196,7 @@ number of different combinations, so it only grows with the rows if their change
 - An example holds whole rows, once however many lists show it. During a comparison, up to about 2,000
   combinations keep theirs, in case they become common. With rows of 100 KB, that can be 1.2 GB. A
   lower `max_examples` takes less.
+- Each side keeps about twice `max_examples` runs at most, however many it has, and none of their cells.
 - Handing differences over adds nothing, even if one key has millions of rows.
 
 ## What's proved
@@ -247,9 +266,9 @@ sources have. [meaning.stet](meaning.stet) and [receiving.stet](receiving.stet) 
 - The demo, including its file of differences on a disk that's full or fails.
 - Memory. On Linux, [test/large.stet](test/large.stet) fails if millions of rows with few
   combinations add over 1 MB, or half a million combinations add over 90 MB.
-  [test/wide.stet](test/wide.stet) fails if 2 MB of examples add over 16 MB, and
-  [test/receiver.stet](test/receiver.stet) if handing over millions of differences adds over 1 MB. No
-  test checks speed.
+  [test/wide.stet](test/wide.stet) fails if 2 MB of examples add over 16 MB,
+  [test/receiver.stet](test/receiver.stet) if handing over millions of differences adds over 1 MB, and
+  [test/runs.stet](test/runs.stet) if a million runs do. No test checks speed.
 
 Whole reports from all four calls, and the differences that they hand over, are also compared with a
 slow model, on generated rows and with a column of each kind.
