@@ -220,6 +220,12 @@ sources have. [meaning.stet](meaning.stet) and [receiving.stet](receiving.stet) 
   `max_examples`, and at least one unless that's 0.
 - The examples of each column, of unmatched rows and of duplicate keys are exactly the first few.
 
+**Runs**
+- Each listed run is a run of its source as defined above, with the right keys and number of rows.
+- Each is listed once, the longest first and then the lowest. One is only left out if the list is full,
+  and it would come after all that are listed. So the first is as long as any that its source has.
+- The number of runs is exact, and that many are listed, or `max_examples` if that's fewer.
+
 **Reading and refusing**
 - There's only a report if both sources were read to their ends, were in order, and had one cell for
   each column in every row.
@@ -257,7 +263,7 @@ sources have. [meaning.stet](meaning.stet) and [receiving.stet](receiving.stet) 
 - Which of two equally common combinations comes first, and which of a combination's rows are its
   examples, each shown once.
 - The printed text. That includes its escapes, that a key or a cell can be read back from it, and that
-  the keys in a list and its "more" add up.
+  the keys or runs in a list and its "more" add up.
 - The default options, and that neither source is read after a fault.
 - That a receiver leaves the report or the refusal exactly as it was. The proofs allow a choice among
   equally common combinations, among examples, and between the faults of two sources.

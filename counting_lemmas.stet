@@ -19,6 +19,8 @@ spec fn Tally.describes<K: Owned + Copy + Ordered>(
     and @report.shows_unmatched(left, right, options)
     and show_duplicates(@report.duplicate_examples, left, right, options)
     and @report.counts_duplicate_keys(left, right, options)
+    and @left_runs.describes(marks_of(left, left, right), options)
+    and @right_runs.describes(marks_of(right, left, right), options)
     and @combinations.options == options
     and @combinations.is_sound()
     and identical(@combinations.changes, changes_in(columns, pairs))
@@ -43,6 +45,8 @@ spec fn Tally.has_added<K: Owned + Copy + Ordered>(
       @report.duplicate_examples, before.report.duplicate_examples, key, left, right, @options,
     )
     and @report.has_counted_key(before.report, left, right, @options)
+    and @left_runs.has_added(before.left_runs, key, left.size, left.size + right.size == 1)
+    and @right_runs.has_added(before.right_runs, key, right.size, left.size + right.size == 1)
     and @combinations.options == before.combinations.options
     and @combinations.is_sound()
     and identical(@combinations.changes, before.combinations.changes + changes_in(@columns, pairs))
@@ -85,6 +89,12 @@ proof fn tallies_new_key<K: Owned + Copy + Ordered>(
   )
   counts_new_duplicate_key(
     after.report, before.report, key, left, right, new_left, new_right, options,
+  )
+  tallies_new_runs(
+    after.left_runs, before.left_runs, :left, key, left, right, new_left, new_right, options,
+  )
+  tallies_new_runs(
+    after.right_runs, before.right_runs, :right, key, left, right, new_left, new_right, options,
   )
 }
 

@@ -29,6 +29,9 @@ spec fn Report.is_true_of<K: Owned + Copy + Ordered>(
     and summarize_columns(@columns, columns, pairs, options)
     and @shows_unmatched(left, right, options)
     and show_duplicates(@duplicate_examples, left, right, options)
+    // The runs that are listed are real and are the longest, and the number of runs is exact.
+    and are_longest_runs(@left_runs, @left_run_count, marks_of(left, left, right), options)
+    and are_longest_runs(@right_runs, @right_run_count, marks_of(right, left, right), options)
     // The number of duplicate keys is exact, and as many of them are listed as the limit allows.
     and @counts_duplicate_keys(left, right, options)
     // The combinations that are listed are the commonest, with exact counts and real examples.
@@ -236,6 +239,87 @@ spec fn Report.shows_unmatched<K: Owned + Ordered>(
 
   identical(@unmatched_left_examples, first_few(unmatched_in(left, left, right), options))
     and identical(@unmatched_right_examples, first_few(unmatched_in(right, left, right), options))
+}
+
+// All that runs depend on, of one row.
+spec data Mark<K: Owned> { key: K, is_unmatched: Bool }
+
+spec fn marks_of<K: Owned + Ordered>(rows: [Row<K>], left: [Row<K>], right: [Row<K>]) -> [Mark<K>] {
+  rows.map(row => Mark { key: row.key, is_unmatched: is_only_one(row.key, left, right) })
+}
+
+spec fn is_unmatched_at<K: Owned>(at: Int, marks: [Mark<K>]) -> Bool {
+  0 <= at < marks.size and marks[at].is_unmatched
+}
+
+// Its rows start at that position and are all unmatched, and their two neighbors aren't.
+spec fn Run.is_at<K: Owned + Ordered>(self, start: Int, marks: [Mark<K>]) -> Bool {
+  end = start + @row_count
+  0 <= start < end <= marks.size
+    and @first_key == marks[start].key
+    and @last_key == marks[end - 1].key
+    and (every at in start..end { marks[at].is_unmatched })
+    and not is_unmatched_at(start - 1, marks)
+    and not is_unmatched_at(end, marks)
+}
+
+spec fn Run.is_in<K: Owned + Ordered>(self, marks: [Mark<K>]) -> Bool {
+  opaque
+
+  @row_count >= 2 and any start in 0..marks.size { @is_at(start, marks) }
+}
+
+// Each run is counted at its second row.
+spec fn number_of_runs<K: Owned>(marks: [Mark<K>]) -> Int {
+  if marks.size == 0 { return 0 }
+  last = marks.size - 1
+  is_second = is_unmatched_at(last, marks)
+    and is_unmatched_at(last - 1, marks)
+    and not is_unmatched_at(last - 2, marks)
+  number_of_runs(marks[..last]) + Int(is_second)
+}
+
+spec fn Run.ranks_as_high_as<K: Owned + Ordered>(self, other: Run<K>) -> Bool {
+  @row_count > other.row_count or (@row_count == other.row_count and @first_key <= other.first_key)
+}
+
+spec fn are_in_rank<K: Owned + Ordered>(runs: [Run<K>]) -> Bool {
+  every later in 0..runs.size {
+    every earlier in 0..later { runs[earlier].ranks_as_high_as(runs[later]) }
+  }
+}
+
+spec fn start_apart<K: Owned + Ordered>(runs: [Run<K>]) -> Bool {
+  runs.all_distinct(run => run.first_key)
+}
+
+// Each is a run and is listed once, in order, and none that's left out would come before any.
+spec fn are_longest_runs<K: Owned + Ordered>(
+  listed: [Run<K>],
+  count: Int,
+  marks: [Mark<K>],
+  options: Options,
+) -> Bool {
+  opaque
+
+  count == number_of_runs(marks)
+    and listed.size == min(count, options.max_examples)
+    and (every run in listed { run.is_in(marks) })
+    and start_apart(listed)
+    and are_in_rank(listed)
+    and every run: Run<K> {
+      if run.is_in(marks) { is_listed_or_no_longer(run, listed, options) }
+    }
+}
+
+spec fn is_listed_or_no_longer<K: Owned + Ordered>(
+  run: Run<K>,
+  listed: [Run<K>],
+  options: Options,
+) -> Bool {
+  listed.has(run)
+    or (listed.size == options.max_examples
+      and every other in listed { other.ranks_as_high_as(run) })
 }
 
 spec fn is_repeated<K: Owned + Ordered>(key: K, left: [Row<K>], right: [Row<K>]) -> Bool {

@@ -15,6 +15,7 @@ part reading
 part receiving
 part receiving_lemmas
 part report
+part run_lemmas
 part runs
 part source
 part tally
@@ -311,7 +312,26 @@ fn walk<K: Ordered + Copy + Owned, E>(
     )
   }
 
-  tally.finish()
+  spec last = tally
+  report = tally.finish()
+  proof {
+    lists_longest_runs(
+      last.left_runs,
+      report.left_runs,
+      report.left_run_count,
+      marks_of(left.taken, left.taken, right.taken),
+      options,
+    )
+    lists_longest_runs(
+      last.right_runs,
+      report.right_runs,
+      report.right_run_count,
+      marks_of(right.taken, left.taken, right.taken),
+      options,
+    )
+  }
+
+  report
 }
 
 fn lowest_key<K: Ordered + Copy + Owned>(left: Row<K>?, right: Row<K>?) -> K? {

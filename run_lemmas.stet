@@ -1,0 +1,361 @@
+// Why following a source a key at a time, and dropping short runs on the way, lists the runs that
+// meaning.stet defines.
+
+part of tablediff
+
+// What's true of a tally between one key and the next.
+spec fn RunTally.describes<K: Owned + Copy + Ordered>(
+  self,
+  marks: [Mark<K>],
+  options: Options,
+) -> Bool {
+  opaque
+
+  @max_listed == options.max_examples and @is_sound() and are_runs_so_far(@ended, @open, marks)
+}
+
+// How a tally grows with the rows that its source has for one key.
+spec fn RunTally.has_added<K: Owned + Copy + Ordered>(
+  self,
+  before: RunTally<K>,
+  key: K,
+  row_count: Int,
+  is_unmatched: Bool,
+) -> Bool {
+  opaque
+
+  if row_count == 0 {
+    identical(self, before)
+  } else if is_unmatched {
+    @has_extended(before, key)
+  } else {
+    @has_ended_run(before)
+  }
+}
+
+spec fn RunTally.has_extended<K: Owned + Copy + Ordered>(
+  self,
+  before: RunTally<K>,
+  key: K,
+) -> Bool {
+  identical(self, RunTally { ..before, open: @open }) and is_extended(@open, before.open, key)
+}
+
+spec fn is_extended<K: Owned + Ordered>(after: Run<K>?, before: Run<K>?, key: K) -> Bool {
+  after is some(run)
+    and run.last_key == key
+    and if before is some(shorter) {
+      run.first_key == shorter.first_key and run.row_count == shorter.row_count + 1
+    } else {
+      run.first_key == key and run.row_count == 1
+    }
+}
+
+spec fn RunTally.has_ended_run<K: Owned + Copy + Ordered>(self, before: RunTally<K>) -> Bool {
+  @max_listed == before.max_listed
+    and @open is none
+    and identical(@ended, before.ended + as_runs(before.open))
+    and if before.is_sound() { @is_sound() }
+}
+
+spec fn as_runs<K: Owned>(open: Run<K>?) -> [Run<K>] {
+  if open is some(run) and run.row_count >= 2 { [run] } else { [] }
+}
+
+proof fn tallies_new_runs<K: Owned + Copy + Ordered>(
+  after: RunTally<K>,
+  before: RunTally<K>,
+  side: Side,
+  key: K,
+  left: [Row<K>],
+  right: [Row<K>],
+  new_left: [Row<K>],
+  new_right: [Row<K>],
+  options: Options,
+) {
+  spec earlier = on(side, left, right)
+  spec added = on(side, new_left, new_right)
+  spec is_unmatched = new_left.size + new_right.size == 1
+  spec marks = marks_of(earlier, left, right)
+  spec all_marks = marks_of(earlier + added, left + new_left, right + new_right)
+
+  require all_below(key, left),
+    all_below(key, right),
+    all_have(key, new_left),
+    all_have(key, new_right)
+  require before.describes(marks, options), after.has_added(before, key, added.size, is_unmatched)
+
+  claim after.describes(all_marks, options)
+
+  // The new rows have marks of their own, and change no earlier one.
+  new_marks = added.map(_ => Mark<K> { key, is_unmatched })
+  prove every row in earlier {
+    is_only_one(row.key, left + new_left, right + new_right) == is_only_one(row.key, left, right)
+  } by {
+    rows_with_new_key(row.key, key, left, new_left)
+    rows_with_new_key(row.key, key, right, new_right)
+  }
+
+  rows_with_new_key(key, key, left, new_left)
+  rows_with_new_key(key, key, right, new_right)
+  prove identical(all_marks, marks + new_marks)
+
+  if added.size > 0 {
+    if is_unmatched {
+      prove identical(new_marks, [Mark<K> { key, is_unmatched: true }])
+      unmatched_row_extends(before.ended, after.open, before.open, key, marks)
+    } else {
+      other_rows_end_run(before.ended, before.open, marks, new_marks)
+    }
+  }
+}
+
+// Finding the runs.
+
+// `open` is the unmatched rows at the end, and `ended` is every run before them.
+spec fn are_runs_so_far<K: Owned + Ordered>(
+  ended: [Run<K>],
+  open: Run<K>?,
+  marks: [Mark<K>],
+) -> Bool {
+  opaque
+
+  is_open_in(open, marks)
+    and (every run: Run<K> { ended.has(run) == run.has_ended_in(marks) })
+    and ended.size + as_runs(open).size == number_of_runs(marks)
+    and start_apart(ended)
+    and if open is some(last) {
+      every run in ended { run.first_key != last.first_key }
+    }
+}
+
+spec fn is_open_in<K: Owned + Ordered>(open: Run<K>?, marks: [Mark<K>]) -> Bool {
+  if open is some(run) {
+    run.is_at(marks.size - run.row_count, marks)
+  } else {
+    not is_unmatched_at(marks.size - 1, marks)
+  }
+}
+
+// A row has come after it, so no later one can make it longer.
+spec fn Run.has_ended_in<K: Owned + Ordered>(self, marks: [Mark<K>]) -> Bool {
+  opaque
+
+  @row_count >= 2 and any start in 0..marks.size - @row_count { @is_at(start, marks) }
+}
+
+// They're all the runs that there are, each once.
+spec fn are_all_runs<K: Owned + Ordered>(runs: [Run<K>], marks: [Mark<K>]) -> Bool {
+  (every run: Run<K> { runs.has(run) == run.is_in(marks) })
+    and runs.size == number_of_runs(marks)
+    and start_apart(runs)
+}
+
+// Later rows change nothing about a run that has ended, or that they end.
+proof fn run_stays_put<K: Owned + Ordered>(
+  run: Run<K>,
+  start: Int,
+  marks: [Mark<K>],
+  added: [Mark<K>],
+) {
+  require start + run.row_count <= marks.size
+  require start + run.row_count < marks.size or not is_unmatched_at(0, added)
+  claim run.is_at(start, marks + added) == run.is_at(start, marks)
+
+  prove every at in -1..marks.size {
+    is_unmatched_at(at, marks + added) == is_unmatched_at(at, marks)
+  }
+}
+
+proof fn unmatched_row_extends<K: Owned + Ordered>(
+  ended: [Run<K>],
+  after: Run<K>?,
+  before: Run<K>?,
+  key: K,
+  marks: [Mark<K>],
+) {
+  spec added = [Mark<K> { key, is_unmatched: true }]
+
+  require are_runs_so_far(ended, before, marks), is_extended(after, before, key)
+  require every mark in marks { mark.key < key }
+
+  claim are_runs_so_far(ended, after, marks + added)
+
+  prove every at in -3..marks.size {
+    is_unmatched_at(at, marks + added) == is_unmatched_at(at, marks)
+  }
+
+  prove is_open_in(after, marks + added)
+  prove every run: Run<K> { run.has_ended_in(marks + added) == run.has_ended_in(marks) } by {
+    prove every start in 0..marks.size - run.row_count {
+      run.is_at(start, marks + added) == run.is_at(start, marks)
+    } by {
+      run_stays_put(run, start, marks, added)
+    }
+
+    prove not run.is_at(marks.size - run.row_count, marks + added)
+  }
+
+  prove every run in ended { run.first_key < key } by { prove run.has_ended_in(marks) }
+  prove ended.size + as_runs(after).size == number_of_runs(marks + added)
+}
+
+proof fn other_rows_end_run<K: Owned + Ordered>(
+  ended: [Run<K>],
+  open: Run<K>?,
+  marks: [Mark<K>],
+  added: [Mark<K>],
+) {
+  require are_runs_so_far(ended, open, marks)
+  require added.size > 0, every mark in added { not mark.is_unmatched }
+  claim are_runs_so_far(ended + as_runs(open), none, marks + added)
+
+  open_run_is_last(ended, open, marks)
+  other_rows_add_no_run(marks, added)
+  prove every run: Run<K> { run.has_ended_in(marks + added) == run.is_in(marks) } by {
+    prove every start in 0..marks.size + added.size {
+      run.is_at(start, marks + added) == run.is_at(start, marks)
+    } by {
+      if start + run.row_count <= marks.size {
+        run_stays_put(run, start, marks, added)
+      } else {
+        prove not is_unmatched_at(start + run.row_count - 1, marks + added)
+      }
+    }
+  }
+}
+
+proof fn other_rows_add_no_run<K: Owned>(marks: [Mark<K>], added: [Mark<K>]) {
+  require every mark in added { not mark.is_unmatched }
+  claim number_of_runs(marks + added) == number_of_runs(marks)
+
+  if added.size > 0 { other_rows_add_no_run(marks, added[..added.size - 1]) }
+}
+
+// The only run that hasn't ended is the open one.
+proof fn open_run_is_last<K: Owned + Ordered>(ended: [Run<K>], open: Run<K>?, marks: [Mark<K>]) {
+  require are_runs_so_far(ended, open, marks)
+  claim are_all_runs(ended + as_runs(open), marks)
+
+  prove every run: Run<K> { (ended + as_runs(open)).has(run) == run.is_in(marks) } by {
+    start = marks.size - run.row_count
+    prove run.is_in(marks)
+      == (run.has_ended_in(marks) or (run.row_count >= 2 and run.is_at(start, marks)))
+    if open is some(last) {
+      prove if run.is_at(start, marks) { run.row_count == last.row_count } by {
+        prove not is_unmatched_at(start - 1, marks)
+        prove not is_unmatched_at(marks.size - last.row_count - 1, marks)
+      }
+    }
+
+    prove (run.row_count >= 2 and run.is_at(start, marks)) == as_runs(open).has(run)
+  }
+}
+
+// Keeping the longest.
+
+spec fn RunTally.is_sound<K: Owned + Ordered>(self) -> Bool {
+  @count == @ended.size and has_longest(@kept, @ended, @max_listed)
+}
+
+// A run has only been dropped if `limit` of those that are kept rank as high.
+spec fn has_longest<K: Owned + Ordered>(kept: [Run<K>], ended: [Run<K>], limit: Int) -> Bool {
+  opaque
+
+  min(ended.size, limit) <= kept.size <= ended.size
+    and (every run in kept { ended.has(run) })
+    and (if start_apart(ended) { start_apart(kept) })
+    and every run in ended { kept.has(run) or as_high_as(run, kept) >= limit }
+}
+
+spec fn as_high_as<K: Owned + Ordered>(run: Run<K>, others: [Run<K>]) -> Int {
+  others.count(other => other.ranks_as_high_as(run))
+}
+
+proof fn longest_stay_with_new_run<K: Owned + Ordered>(
+  kept: [Run<K>],
+  ended: [Run<K>],
+  run: Run<K>,
+  limit: Int,
+) {
+  require has_longest(kept, ended, limit)
+  claim has_longest(kept + [run], ended + [run], limit)
+
+  if start_apart(ended + [run]) {
+    prove start_apart(ended)
+    prove every other in ended { other.first_key != run.first_key }
+    prove every other in kept { other.first_key != run.first_key }
+    prove start_apart(kept + [run])
+  }
+}
+
+proof fn longest_stay_when_cut<K: Owned + Ordered>(
+  ranked: [Run<K>],
+  kept: [Run<K>],
+  ended: [Run<K>],
+  limit: Int,
+) {
+  require 0 <= limit,
+    has_longest(kept, ended, limit),
+    is_permutation(ranked, kept),
+    are_in_rank(ranked)
+
+  spec leaders = ranked[..min(limit, ranked.size)]
+  claim has_longest(leaders, ended, limit) and are_in_rank(leaders)
+
+  prove if start_apart(kept) { start_apart(ranked) }
+  prove every run in ended { leaders.has(run) or as_high_as(run, leaders) >= limit } by {
+    if not leaders.has(run) {
+      prove as_high_as(run, ranked) == as_high_as(run, kept)
+      prove limit <= ranked.size
+      prove every at in 0..limit { ranked[at].ranks_as_high_as(run) } by {
+        few_rank_as_high(run, ranked, at)
+      }
+    }
+  }
+}
+
+proof fn few_rank_as_high<K: Owned + Ordered>(run: Run<K>, ranked: [Run<K>], at: Int) {
+  require are_in_rank(ranked), 0 <= at < ranked.size
+  claim if not ranked[at].ranks_as_high_as(run) { as_high_as(run, ranked) <= at }
+}
+
+proof fn leaders_are_longest<K: Owned + Ordered>(
+  listed: [Run<K>],
+  runs: [Run<K>],
+  marks: [Mark<K>],
+  options: Options,
+) {
+  require are_all_runs(runs, marks), has_longest(listed, runs, options.max_examples)
+  require are_in_rank(listed), listed.size <= options.max_examples
+  claim are_longest_runs(listed, runs.size, marks, options)
+
+  prove every run in runs { is_listed_or_no_longer(run, listed, options) }
+}
+
+// What's true of the runs that a tally lists at the end.
+spec fn RunTally.ends_with<K: Owned + Copy + Ordered>(self, listed: [Run<K>], count: Int) -> Bool {
+  opaque
+
+  runs = @ended + as_runs(@open)
+  if @is_sound() {
+    count == runs.size
+      and has_longest(listed, runs, @max_listed)
+      and are_in_rank(listed)
+      and listed.size <= @max_listed
+  }
+}
+
+proof fn lists_longest_runs<K: Owned + Copy + Ordered>(
+  tally: RunTally<K>,
+  listed: [Run<K>],
+  count: Int,
+  marks: [Mark<K>],
+  options: Options,
+) {
+  require tally.describes(marks, options), tally.ends_with(listed, count)
+  claim are_longest_runs(listed, count, marks, options)
+
+  open_run_is_last(tally.ended, tally.open, marks)
+  leaders_are_longest(listed, tally.ended + as_runs(tally.open), marks, options)
+}
