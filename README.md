@@ -222,6 +222,8 @@ sources have. [meaning.stet](meaning.stet) and [receiving.stet](receiving.stet) 
 
 **Runs**
 - Each listed run is a run of its source as defined above, with the right keys and number of rows.
+- Its source has exactly `row_count` rows with keys from `first_key` to `last_key`. They're all
+  unmatched, and the rows just before and after them aren't.
 - Each is listed once, the longest first and then the lowest. One is only left out if the list is full,
   and it would come after all that are listed. So the first is as long as any that its source has.
 - The number of runs is exact, and that many are listed, or `max_examples` if that's fewer.

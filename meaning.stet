@@ -54,6 +54,7 @@ spec fn Report.is_sound_for<K: Owned + Copy + Ordered>(
     and @is_true_of(columns, left, right, options)
     and (if @is_intact() { is_faithful_copy(columns, left, right) })
     and @shows_real_changes(left, right)
+    and @shows_safe_ranges(left, right)
 }
 
 // The row that it names is the first in this source to have a lower key than the one before it.
@@ -548,4 +549,40 @@ spec fn PairedRows.is_from<K: Owned + Ordered>(self, left: [Row<K>], right: [Row
 
 spec fn PairedRows.is_unequal_at(self, at: Int) -> Bool {
   0 <= at < min(@left.size, @right.size) and @left[at] != @right[at]
+}
+
+// Each run's range of keys can be loaded again, without repeating a row or stopping short. This
+// too uses none of the definitions of what's counted.
+spec fn Report.shows_safe_ranges<K: Owned + Ordered>(
+  self,
+  left: [Row<K>],
+  right: [Row<K>],
+) -> Bool {
+  opaque
+
+  (every run in @left_runs { run.is_safe_range(left, right) })
+    and every run in @right_runs { run.is_safe_range(right, left) }
+}
+
+// Its source has just that many rows in the range. They're all strays, and no row next to them is.
+spec fn Run.is_safe_range<K: Owned + Ordered>(self, rows: [Row<K>], others: [Row<K>]) -> Bool {
+  opaque
+
+  rows.count(row => @covers(row.key)) == @row_count and every at in 0..rows.size {
+    if @covers_row(at, rows) {
+      is_stray(rows[at].key, rows, others)
+    } else if @covers_row(at - 1, rows) or @covers_row(at + 1, rows) {
+      not is_stray(rows[at].key, rows, others)
+    }
+  }
+}
+
+spec fn Run.covers<K: Owned + Ordered>(self, key: K) -> Bool { @first_key <= key <= @last_key }
+
+spec fn Run.covers_row<K: Owned + Ordered>(self, at: Int, rows: [Row<K>]) -> Bool {
+  0 <= at < rows.size and @covers(rows[at].key)
+}
+
+spec fn is_stray<K: Owned + Ordered>(key: K, rows: [Row<K>], others: [Row<K>]) -> Bool {
+  rows.count(row => row.key == key) == 1 and others.count(row => row.key == key) == 0
 }

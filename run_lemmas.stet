@@ -359,3 +359,88 @@ proof fn lists_longest_runs<K: Owned + Copy + Ordered>(
   open_run_is_last(tally.ended, tally.open, marks)
   leaders_are_longest(listed, tally.ended + as_runs(tally.open), marks, options)
 }
+
+// From positions to ranges of keys.
+
+proof fn true_report_shows_safe_ranges<K: Owned + Copy + Ordered>(
+  report: Report<K>,
+  columns: [Column],
+  left: [Row<K>],
+  right: [Row<K>],
+  options: Options,
+) {
+  require report.is_true_of(columns, left, right, options), is_ascending(left), is_ascending(right)
+  claim report.shows_safe_ranges(left, right)
+
+  prove are_longest_runs(
+    report.left_runs,
+    report.left_run_count,
+    marks_of(left, left, right),
+    options,
+  )
+  prove are_longest_runs(
+    report.right_runs,
+    report.right_run_count,
+    marks_of(right, left, right),
+    options,
+  )
+  prove every run in report.left_runs { run.is_safe_range(left, right) } by {
+    run_is_safe_range(run, left, right, marks_of(left, left, right))
+  }
+
+  prove every run in report.right_runs { run.is_safe_range(right, left) } by {
+    prove identical(marks_of(right, left, right), marks_of(right, right, left))
+    run_is_safe_range(run, right, left, marks_of(right, left, right))
+  }
+}
+
+proof fn run_is_safe_range<K: Owned + Ordered>(
+  run: Run<K>,
+  rows: [Row<K>],
+  others: [Row<K>],
+  marks: [Mark<K>],
+) {
+  require is_ascending(rows), identical(marks, marks_of(rows, rows, others)), run.is_in(marks)
+  claim run.is_safe_range(rows, others)
+
+  prove every at in 0..rows.size {
+    marks[at].is_unmatched == is_stray(rows[at].key, rows, others)
+  } by {
+    prove rows.count(row => row.key == rows[at].key) >= 1
+  }
+
+  prove every start in 0..marks.size {
+    if run.is_at(start, marks) { run.is_safe_range(rows, others) }
+  } by {
+    end = start + run.row_count
+    prove every at in 0..rows.size { run.covers(rows[at].key) == (start <= at < end) } by {
+      keys_are_ordered(at, start, rows)
+      keys_are_ordered(start, at, rows)
+      keys_are_ordered(at, end - 1, rows)
+      keys_are_ordered(end - 1, at, rows)
+    }
+
+    count_covered(run, start, end, rows)
+  }
+}
+
+// Of two rows, the earlier has the lower key, unless they're duplicates.
+proof fn keys_are_ordered<K: Owned + Ordered>(earlier: Int, later: Int, rows: [Row<K>]) {
+  require is_ascending(rows)
+  claim if 0 <= earlier < later < rows.size {
+    rows[earlier].key < rows[later].key
+      or (rows[earlier].key == rows[later].key
+        and rows.count(row => row.key == rows[later].key) > 1)
+  }
+}
+
+proof fn count_covered<K: Owned + Ordered>(run: Run<K>, start: Int, end: Int, rows: [Row<K>]) {
+  require 0 <= start <= end <= rows.size
+  require every at in 0..rows.size { run.covers(rows[at].key) == (start <= at < end) }
+  claim rows.count(row => run.covers(row.key)) == end - start
+
+  prove identical(rows, rows[..start] + rows[start..end] + rows[end..])
+  prove rows[..start].count(row => run.covers(row.key)) == 0
+  prove rows[start..end].count(row => run.covers(row.key)) == end - start
+  prove rows[end..].count(row => run.covers(row.key)) == 0
+}

@@ -51,6 +51,7 @@ pub fn compare<K: Ordered + Key + Copy + Owned, E>(
           and (if succeeds { result.is_true_of(columns, lefts, rights, options) })
           and (if succeeds and result.is_intact() { is_faithful_copy(columns, lefts, rights) })
           and (if succeeds { result.shows_real_changes(lefts, rights) })
+          and (if succeeds { result.shows_safe_ranges(lefts, rights) })
           and (if fails OutOfOrder(refusal) { refusal.is_true_of(on(refusal.side, lefts, rights)) })
           and (if fails WrongWidth(refusal) {
             refusal.is_true_of(columns, on(refusal.side, lefts, rights))
@@ -89,10 +90,11 @@ pub fn compare_lists<K: Ordered + Key + Copy + Owned>(
 
   claim if succeeds { result.is_true_of(columns, left, right, options) }
 
-  // The harm that must never happen: being told that all is well when it isn't, or being sent after
-  // a change that isn't there.
+  // The harm that must never happen: being told that all is well when it isn't, being sent after a
+  // change that isn't there, or being given a range of keys that isn't safe to load again.
   claim if succeeds and result.is_intact() { is_faithful_copy(columns, left, right) }
   claim if succeeds { result.shows_real_changes(left, right) }
+  claim if succeeds { result.shows_safe_ranges(left, right) }
 
   // A refusal names a row that's at fault, so rows that have no fault are never refused.
   claim if fails OutOfOrder(refusal) { refusal.is_true_of(on(refusal.side, left, right)) }
@@ -259,6 +261,10 @@ fn walk<K: Ordered + Copy + Owned, E>(
   claim if succeeds and result.is_intact() { is_faithful_copy(columns, left.given, right.given) }
   claim if succeeds { result.shows_real_changes(left.given, right.given) } by {
     true_report_shows_real_changes(result, columns, left.given, right.given, options)
+  }
+
+  claim if succeeds { result.shows_safe_ranges(left.given, right.given) } by {
+    true_report_shows_safe_ranges(result, columns, left.given, right.given, options)
   }
 
   // The receiver has been handed every difference, and nothing else.
