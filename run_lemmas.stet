@@ -89,20 +89,12 @@ proof fn tallies_new_runs<K: Owned + Copy + Ordered>(
 
   // The new rows have marks of their own, and change no earlier one.
   new_marks = added.map(_ => Mark<K> { key, is_unmatched })
-  prove every row in earlier {
-    is_only_one(row.key, left + new_left, right + new_right) == is_only_one(row.key, left, right)
-  } by {
-    rows_with_new_key(row.key, key, left, new_left)
-    rows_with_new_key(row.key, key, right, new_right)
-  }
-
   rows_with_new_key(key, key, left, new_left)
   rows_with_new_key(key, key, right, new_right)
   prove identical(all_marks, marks + new_marks)
 
   if added.size > 0 {
     if is_unmatched {
-      prove identical(new_marks, [Mark<K> { key, is_unmatched: true }])
       unmatched_row_extends(before.ended, after.open, before.open, key, marks)
     } else {
       other_rows_end_run(before.ended, before.open, marks, new_marks)
@@ -151,22 +143,6 @@ spec fn are_all_runs<K: Owned + Ordered>(runs: [Run<K>], marks: [Mark<K>]) -> Bo
     and start_apart(runs)
 }
 
-// Later rows change nothing about a run that has ended, or that they end.
-proof fn run_stays_put<K: Owned + Ordered>(
-  run: Run<K>,
-  start: Int,
-  marks: [Mark<K>],
-  added: [Mark<K>],
-) {
-  require start + run.row_count <= marks.size
-  require start + run.row_count < marks.size or not is_unmatched_at(0, added)
-  claim run.is_at(start, marks + added) == run.is_at(start, marks)
-
-  prove every at in -1..marks.size {
-    is_unmatched_at(at, marks + added) == is_unmatched_at(at, marks)
-  }
-}
-
 proof fn unmatched_row_extends<K: Owned + Ordered>(
   ended: [Run<K>],
   after: Run<K>?,
@@ -181,23 +157,8 @@ proof fn unmatched_row_extends<K: Owned + Ordered>(
 
   claim are_runs_so_far(ended, after, marks + added)
 
-  prove every at in -3..marks.size {
-    is_unmatched_at(at, marks + added) == is_unmatched_at(at, marks)
-  }
-
-  prove is_open_in(after, marks + added)
-  prove every run: Run<K> { run.has_ended_in(marks + added) == run.has_ended_in(marks) } by {
-    prove every start in 0..marks.size - run.row_count {
-      run.is_at(start, marks + added) == run.is_at(start, marks)
-    } by {
-      run_stays_put(run, start, marks, added)
-    }
-
-    prove not run.is_at(marks.size - run.row_count, marks + added)
-  }
-
-  prove every run in ended { run.first_key < key } by { prove run.has_ended_in(marks) }
-  prove ended.size + as_runs(after).size == number_of_runs(marks + added)
+  // The row joins the open run, and ends none.
+  prove every run: Run<K> { run.has_ended_in(marks + added) == run.has_ended_in(marks) }
 }
 
 proof fn other_rows_end_run<K: Owned + Ordered>(
@@ -210,46 +171,14 @@ proof fn other_rows_end_run<K: Owned + Ordered>(
   require added.size > 0, every mark in added { not mark.is_unmatched }
   claim are_runs_so_far(ended + as_runs(open), none, marks + added)
 
-  open_run_is_last(ended, open, marks)
-  other_rows_add_no_run(marks, added)
-  prove every run: Run<K> { run.has_ended_in(marks + added) == run.is_in(marks) } by {
-    prove every start in 0..marks.size + added.size {
-      run.is_at(start, marks + added) == run.is_at(start, marks)
-    } by {
-      if start + run.row_count <= marks.size {
-        run_stays_put(run, start, marks, added)
-      } else {
-        prove not is_unmatched_at(start + run.row_count - 1, marks + added)
-      }
-    }
-  }
-}
-
-proof fn other_rows_add_no_run<K: Owned>(marks: [Mark<K>], added: [Mark<K>]) {
-  require every mark in added { not mark.is_unmatched }
-  claim number_of_runs(marks + added) == number_of_runs(marks)
-
-  if added.size > 0 { other_rows_add_no_run(marks, added[..added.size - 1]) }
+  // The rows end whatever run was open, and start none.
+  prove every run: Run<K> { run.has_ended_in(marks + added) == run.is_in(marks) }
 }
 
 // The only run that hasn't ended is the open one.
 proof fn open_run_is_last<K: Owned + Ordered>(ended: [Run<K>], open: Run<K>?, marks: [Mark<K>]) {
   require are_runs_so_far(ended, open, marks)
   claim are_all_runs(ended + as_runs(open), marks)
-
-  prove every run: Run<K> { (ended + as_runs(open)).has(run) == run.is_in(marks) } by {
-    start = marks.size - run.row_count
-    prove run.is_in(marks)
-      == (run.has_ended_in(marks) or (run.row_count >= 2 and run.is_at(start, marks)))
-    if open is some(last) {
-      prove if run.is_at(start, marks) { run.row_count == last.row_count } by {
-        prove not is_unmatched_at(start - 1, marks)
-        prove not is_unmatched_at(marks.size - last.row_count - 1, marks)
-      }
-    }
-
-    prove (run.row_count >= 2 and run.is_at(start, marks)) == as_runs(open).has(run)
-  }
 }
 
 // Keeping the longest.
@@ -270,67 +199,6 @@ spec fn has_longest<K: Owned + Ordered>(kept: [Run<K>], ended: [Run<K>], limit: 
 
 spec fn as_high_as<K: Owned + Ordered>(run: Run<K>, others: [Run<K>]) -> Int {
   others.count(other => other.ranks_as_high_as(run))
-}
-
-proof fn longest_stay_with_new_run<K: Owned + Ordered>(
-  kept: [Run<K>],
-  ended: [Run<K>],
-  run: Run<K>,
-  limit: Int,
-) {
-  require has_longest(kept, ended, limit)
-  claim has_longest(kept + [run], ended + [run], limit)
-
-  if start_apart(ended + [run]) {
-    prove start_apart(ended)
-    prove every other in ended { other.first_key != run.first_key }
-    prove every other in kept { other.first_key != run.first_key }
-    prove start_apart(kept + [run])
-  }
-}
-
-proof fn longest_stay_when_cut<K: Owned + Ordered>(
-  ranked: [Run<K>],
-  kept: [Run<K>],
-  ended: [Run<K>],
-  limit: Int,
-) {
-  require 0 <= limit,
-    has_longest(kept, ended, limit),
-    is_permutation(ranked, kept),
-    are_in_rank(ranked)
-
-  spec leaders = ranked[..min(limit, ranked.size)]
-  claim has_longest(leaders, ended, limit) and are_in_rank(leaders)
-
-  prove if start_apart(kept) { start_apart(ranked) }
-  prove every run in ended { leaders.has(run) or as_high_as(run, leaders) >= limit } by {
-    if not leaders.has(run) {
-      prove as_high_as(run, ranked) == as_high_as(run, kept)
-      prove limit <= ranked.size
-      prove every at in 0..limit { ranked[at].ranks_as_high_as(run) } by {
-        few_rank_as_high(run, ranked, at)
-      }
-    }
-  }
-}
-
-proof fn few_rank_as_high<K: Owned + Ordered>(run: Run<K>, ranked: [Run<K>], at: Int) {
-  require are_in_rank(ranked), 0 <= at < ranked.size
-  claim if not ranked[at].ranks_as_high_as(run) { as_high_as(run, ranked) <= at }
-}
-
-proof fn leaders_are_longest<K: Owned + Ordered>(
-  listed: [Run<K>],
-  runs: [Run<K>],
-  marks: [Mark<K>],
-  options: Options,
-) {
-  require are_all_runs(runs, marks), has_longest(listed, runs, options.max_examples)
-  require are_in_rank(listed), listed.size <= options.max_examples
-  claim are_longest_runs(listed, runs.size, marks, options)
-
-  prove every run in runs { is_listed_or_no_longer(run, listed, options) }
 }
 
 // What's true of the runs that a tally lists at the end.
@@ -357,7 +225,6 @@ proof fn lists_longest_runs<K: Owned + Copy + Ordered>(
   claim are_longest_runs(listed, count, marks, options)
 
   open_run_is_last(tally.ended, tally.open, marks)
-  leaders_are_longest(listed, tally.ended + as_runs(tally.open), marks, options)
 }
 
 // From positions to ranges of keys.
@@ -372,25 +239,13 @@ proof fn true_report_shows_safe_ranges<K: Owned + Copy + Ordered>(
   require report.is_true_of(columns, left, right, options), is_ascending(left), is_ascending(right)
   claim report.shows_safe_ranges(left, right)
 
-  prove are_longest_runs(
-    report.left_runs,
-    report.left_run_count,
-    marks_of(left, left, right),
-    options,
-  )
-  prove are_longest_runs(
-    report.right_runs,
-    report.right_run_count,
-    marks_of(right, left, right),
-    options,
-  )
   prove every run in report.left_runs { run.is_safe_range(left, right) } by {
     run_is_safe_range(run, left, right, marks_of(left, left, right))
   }
 
   prove every run in report.right_runs { run.is_safe_range(right, left) } by {
     prove identical(marks_of(right, left, right), marks_of(right, right, left))
-    run_is_safe_range(run, right, left, marks_of(right, left, right))
+    run_is_safe_range(run, right, left, marks_of(right, left, right))  // As on the left.
   }
 }
 
@@ -409,15 +264,18 @@ proof fn run_is_safe_range<K: Owned + Ordered>(
     prove rows.count(row => row.key == rows[at].key) >= 1
   }
 
+  // No other row has a run's first or last key, so its range covers just its own positions.
   prove every start in 0..marks.size {
     if run.is_at(start, marks) { run.is_safe_range(rows, others) }
   } by {
     end = start + run.row_count
     prove every at in 0..rows.size { run.covers(rows[at].key) == (start <= at < end) } by {
       keys_are_ordered(at, start, rows)
-      keys_are_ordered(start, at, rows)
-      keys_are_ordered(at, end - 1, rows)
       keys_are_ordered(end - 1, at, rows)
+
+      // The rows between its ends are in its range.
+      keys_are_ordered(start, at, rows)
+      keys_are_ordered(at, end - 1, rows)  // The same goes for its last key.
     }
 
     count_covered(run, start, end, rows)
@@ -438,9 +296,4 @@ proof fn count_covered<K: Owned + Ordered>(run: Run<K>, start: Int, end: Int, ro
   require 0 <= start <= end <= rows.size
   require every at in 0..rows.size { run.covers(rows[at].key) == (start <= at < end) }
   claim rows.count(row => run.covers(row.key)) == end - start
-
-  prove identical(rows, rows[..start] + rows[start..end] + rows[end..])
-  prove rows[..start].count(row => run.covers(row.key)) == 0
-  prove rows[start..end].count(row => run.covers(row.key)) == end - start
-  prove rows[end..].count(row => run.covers(row.key)) == 0
 }

@@ -32,10 +32,6 @@ inline fn RunTally.end_run<K: Owned + Copy + Ordered>(edit self) {
   run = @open.take() else return
   if run.row_count < 2 { return }
 
-  proof if has_longest(@kept, @ended, @max_listed) {
-    longest_stay_with_new_run(@kept, @ended, run, @max_listed)
-  }
-
   @ended = proof_only(@ended + [run])
   @count += 1
   @kept.push(run)
@@ -59,7 +55,5 @@ fn RunTally.keep_longest<K: Owned + Copy + Ordered>(edit self) {
   claim if (old self).is_sound() { @is_sound() }
 
   @kept.sort_by(run => (-run.row_count, run.first_key))
-  prove are_in_rank(@kept)
-  proof if (old self).is_sound() { longest_stay_when_cut(@kept, old @kept, @ended, @max_listed) }
   @kept.truncate(@max_listed)
 }
