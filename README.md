@@ -201,7 +201,9 @@ number of different combinations, so it only grows with the rows if their change
 
 ## What's proved
 These hold for both `compare` and `compare_lists`, with a receiver or without, whatever rows the
-sources have. [meaning.stet](meaning.stet) and [receiving.stet](receiving.stet) have the exact terms.
+sources have. They're proved for [five types of key](#where-the-proofs-stop), and are about the `Report`
+that your program gets. Its printed text is only tested. [meaning.stet](meaning.stet) and
+[receiving.stet](receiving.stet) have the exact terms.
 
 **Counts**
 - Each source's four counts add up to its number of rows.
@@ -215,10 +217,11 @@ sources have. [meaning.stet](meaning.stet) and [receiving.stet](receiving.stet) 
 **Combinations and examples**
 - Each listed combination has its exact count, and `combination_count` is exact too.
 - Each is listed once, the commonest first. One is only left out if the list is full, and it's no
-  commoner than any that's listed. That holds after rare ones have lost their examples.
+  commoner than any that's listed.
 - A combination's examples are real pairs that changed in just those columns. It has no more than
   `max_examples`, and at least one unless that's 0.
-- The examples of each column, of unmatched rows and of duplicate keys are exactly the first few.
+- The examples of each column, of unmatched rows and of duplicate keys are those with the lowest keys,
+  up to `max_examples`.
 
 **Runs**
 - Each listed run is a run of its source as defined above, with the right keys and number of rows.
@@ -232,23 +235,25 @@ sources have. [meaning.stet](meaning.stet) and [receiving.stet](receiving.stet) 
 - There's only a report if both sources were read to their ends, were in order, and had one cell for
   each column in every row.
 - `compare` never calls a source that has ended.
-- `OutOfOrder` and `WrongWidth` name the first row of its source with that fault, and each of their
-  fields is right. So sorted rows of the right width are never refused.
+- An `OutOfOrder` or a `WrongWidth` names a source and its first row with that fault, and all its
+  fields are right. So sorted rows of the right width are never refused.
 
 **Handing over**
 - If there's a report, the receiver was handed every changed, unmatched or duplicate row exactly once,
   as what it is, with its whole row and the right positions. It was handed nothing else, except every
   tolerated pair if it asked for those.
-- Those differences came in the order that's given above, and add up to the report's counts.
+- Those differences came in order of key, with a duplicate key's left rows first, and add up to the
+  report's counts.
 - Once the receiver has failed, no source is read and there's no report. Once it or a source has
   failed, nothing more is handed over.
 
-**Rules**, which are proved of `Column.matches` and the functions that make a column
+**Column rules**
 - Identical cells always match, an exact column accepts nothing else, and only a custom rule can match
   a null with a value. On other cells, a custom column gives its function's answer.
 - In a case-blind column, two texts match exactly when Unicode's full case folding makes them equal.
-- A cell is read as a number exactly when it's spelled as one ([numeral.stet](numeral.stet)), and
-  with exactly the value that's written.
+- A cell is read as a number exactly when it's spelled like `12`, `-0.50`, `.5` or `1.5E+3`, with nothing
+  around it and an exponent that fits in 32 bits. It has exactly the value that's written.
+  [numeral.stet](numeral.stet) has the spelling in full.
 - Under either tolerance, cells that aren't identical match exactly when both are numbers, and are
   within it by exact arithmetic. The tolerance is the decimal that its float prints as.
 
@@ -256,21 +261,23 @@ sources have. [meaning.stet](meaning.stet) and [receiving.stet](receiving.stet) 
 - They cover keys of the types Int, Text, `time.Date`, `(Int, Int)` and `(Text, time.Date, Int)`.
   Other keys run the same code, and can be added to [proved.stet](proved.stet).
 - They're about calls that end without a panic, and rely on the claims of Stet's own libraries.
-- For `compare`, a source is known by the calls of the one-line `ask_source`. That each of those makes
-  one call of the closure for its side, and passes on its row or its failure, is only tested.
-- The same goes for a receiver, which is known by the calls of the one-line `call_receiver`.
+- They don't see the calls to your own closures. They see two one-line functions that make those calls:
+  `ask_source` for a source, and `call_receiver` for a receiver. It's only tested that each calls the
+  right closure once and passes everything on unchanged, and that nothing else calls your closures.
 
 ### Only tested
 - Which decimal a float prints as.
-- Which of two equally common combinations comes first, and which of a combination's rows are its
-  examples, each shown once.
-- The printed text. That includes its escapes, that a key or a cell can be read back from it, and that
-  the keys or runs in a list and its "more" add up.
+- Which of two equally common combinations comes first.
+- Which of a combination's rows are its examples, how many it gets beyond the first, and that none is
+  shown twice.
+- The printed text. That includes its verdict, counts and escapes, that a key or a cell can be read back
+  from it, and that the keys or runs in a list and its "more" add up.
 - The default options, and that neither source is read after a fault.
-- That a receiver leaves the report or the refusal exactly as it was. The proofs allow a choice among
-  equally common combinations, among examples, and between the faults of two sources.
-- That the sources are at most one higher row ahead of the receiver, that nothing is handed over after
-  a refusal, and that the comparison's failure is the receiver's own.
+- Which source is named, if both have a fault.
+- That adding a receiver changes nothing at all in the report or the refusal.
+- That a difference is handed over before either source gives a second row with a higher key, and that
+  none is handed over after a refusal.
+- That when a receiver fails, the comparison ends with that same failure.
 - The demo, including its file of differences on a disk that's full or fails.
 - Memory. On Linux, [test/large.stet](test/large.stet) fails if millions of rows with few
   combinations add over 1 MB, or half a million combinations add over 90 MB.
