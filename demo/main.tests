@@ -215,3 +215,23 @@ test "of two runs that want the same name at once, just one gets it" with scenar
     expect io.list_names(".") == names + ["out.csv"]
   })
 }
+
+test "a column that isn't compared is refused on the left, and ignored on the right"
+    with scenarios {
+  with_samples(() => {
+    wide_header = header.trim() + ",iban,notes\n"
+    write_file("wide.csv", wide_header + "1,Ann,a@x,Oslo,0150,1,555,NO93,hi\n")
+    write_file("copy.csv", wide_header + "1,Ann,a@x,Oslo,0150,1,555,NO93,hi\n")
+    write_file("no_rows.csv", wide_header)
+    write_file("usual.csv", header + "1,Ann,a@x,Oslo,0150,1,555\n")
+
+    (left, right) = each(("wide", "usual"), ("wide", "copy"), ("no_rows", "usual"))
+    expect_to_change_nothing(
+      "{left}.csv {right}.csv out.csv",
+      "{left}.csv, line 1: the demo doesn't compare the column 'iban'",
+    )
+
+    run = run_command("usual.csv wide.csv")
+    expect run.exit_code == 0 and run.stdout.starts_with("The data is intact.\n")
+  })
+}
