@@ -235,3 +235,37 @@ test "a column that isn't compared is refused on the left, and ignored on the ri
     expect run.exit_code == 0 and run.stdout.starts_with("The data is intact.\n")
   })
 }
+
+// An export of one row, in which every cell is 1 unless its column is the damaged one.
+fn export_of(names: [Text], damaged: Text? = none) -> Text {
+  var out = csv.Writer.for_programs(',')
+  out.write_row(names)
+  out.write_row(names.map(name => if damaged == name { "2" } else { "1" }))
+  out.take_text()
+}
+
+// The usual columns, with others put in among them.
+fn names_with(others: [(u8, Text)]) -> List<Text> {
+  var names: List<Text> = header.trim().split(',').map(name => name)
+  for (place, name) in others {
+    if not names.has(name) { names.insert(Int(place) % (names.size + 1), name) }
+  }
+
+  names
+}
+
+fn is_called_intact(before: [u8], after: [u8]) -> Bool {
+  compare_exports(before, after).is_intact() catch BadExport(_) { false }
+}
+
+test "whatever columns the left has, the loss of any of them is noticed" (others: [(u8, Text)]) {
+  names = names_with(others)
+  for name in names {
+    expect not is_called_intact(export_of(names), export_of(names, name))
+    expect not is_called_intact(export_of(names), export_of(names.filter(it => it != name)))
+  }
+}
+
+test "columns that only the right has are no loss" (others: [(u8, Text)]) {
+  expect is_called_intact(export_of(names_with([])), export_of(names_with(others)))
+}
