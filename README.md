@@ -55,6 +55,8 @@ for two CSV files:
     stet build demo/main.stet -o tmp/demo
     tmp/demo demo/before.csv demo/after.csv
 
+[The demo](#the-demo) has its own rules and limits.
+
 ## Rows and rules
 A row has a key, and one cell for each column. A cell is text, or none for a null. A key can be an
 Int, a Text, a date, a tuple of those, or any other ordered type but a float. Both sources have to
@@ -187,6 +189,12 @@ Each row that's handed over is a record of `kind,side,id,changed_columns` and it
 changed pair has two, left first. Tolerated pairs aren't written. The file only appears once it's
 complete. If the name is taken, or the demo can't finish, it exits with 2, prints no report and leaves
 no new file.
+
+## The demo
+It compares two exports of a customer table by `id`, in the columns `name`, `email`, `city`, `postcode`,
+`balance` and `phone`, which may be in any order.
+- If the left export has any other column, the demo refuses, and names the file and the first such
+  column. One that only the right has is ignored, since nothing was lost.
 
 ## Memory
 Two million pairs of three-column rows take about a second, and under 1 MB. Memory grows with the

@@ -7,7 +7,7 @@ import csv
 import io
 import streams
 import system { Setting }
-import tablediff { Cell, Column, Report, Row }
+import tablediff { Cell, Column, Report, Row, Side }
 import ./differences
 import ./new_file
 
@@ -29,7 +29,14 @@ fn same_digits(left: Cell, right: Cell) -> Bool {
 
 fn digits_of(phone: Str) -> List<u8> { phone.bytes.filter(byte => byte.is_digit()) }
 
-type Export { path: Path, file: io.File, lines: streams.LineReader, rows: csv.LineReader }
+type Export {
+  side: Side,
+  path: Path,
+  file: io.File,
+  lines: streams.LineReader,
+  rows: csv.LineReader,
+  is_header_checked: Bool = false,
+}
 
 data BadExport { file: Text, line: Int, problem: Text }
 
@@ -37,8 +44,9 @@ BadExport is Shown {
   fn text(self) -> Text { "{@file}, line {@line}: {@problem}" }
 }
 
-fn Export.open(path: Path) -> Export {
+fn Export.open(side: Side, path: Path) -> Export {
   Export {
+    side,
     path,
     file: io.open(path),
     lines: streams.LineReader.new(system.no_limit),
@@ -53,16 +61,33 @@ fn Export.next_row(edit self, columns: [Column]) -> Row<Int>? {
     match outcome {
       :row => return @current_row(columns)
       :invalid(reason) => fail @problem("{reason.message()}")
-      :need_input => if not has_line { break }
+      :need_input => {
+        // An export that failed may end with no header. That isn't a table with no rows.
+        is_past_header = not @rows.names.is_empty() or not has_line
+        if is_past_header and not @is_header_checked { @check_header(columns) }
+        if not has_line { return none }
+      }
     }
   }
+}
 
-  // An export that failed may be empty, or hold only a message. That isn't a table with no rows.
-  for name in ["id"] + columns.map(column => column.name) {
-    if not @rows.names.has(name) { fail @missing(name) }
+// Any other column on the left could be lost unnoticed. One that's only on the right is no loss.
+fn Export.check_header(edit self, columns: [Column]) {
+  compared = ["id"] + columns.map(column => column.name)
+  var problems = List<Text>()
+  if compared.first_where(it => not @rows.names.has(it)) is some(name) {
+    problems.push("there's no column called {name}")
   }
 
-  none
+  if @side is :left and @rows.names.first_where(it => not compared.has(it)) is some(name) {
+    problems.push("the demo doesn't compare the column '{name}'")
+  }
+
+  if not problems.is_empty() {
+    fail BadExport { file: "{@path}", line: 1, problem: problems.join(", and ") }
+  }
+
+  @is_header_checked = true
 }
 
 // Cells are found by name, so the two files may have their columns in different orders.
@@ -74,11 +99,7 @@ fn Export.current_row(self, columns: [Column]) -> Row<Int> {
   }
 }
 
-fn Export.cell(self, name: Str) -> Text { @rows.get(name) else fail @missing(name) }
-
-fn Export.missing(self, name: Str) -> BadExport {
-  BadExport { file: "{@path}", line: 1, problem: "there's no column called {name}" }
-}
+fn Export.cell(self, name: Str) -> Text { @rows.get(name) else panic("the header was checked") }
 
 fn Export.problem(self, problem: Text) -> BadExport {
   BadExport { file: "{@path}", line: @rows.line, problem }
@@ -86,14 +107,14 @@ fn Export.problem(self, problem: Text) -> BadExport {
 
 fn compare_files(before_path: Path, after_path: Path) -> Report<Int> {
   columns = customer_columns()
-  var before = Export.open(before_path), after = Export.open(after_path)
+  var before = Export.open(:left, before_path), after = Export.open(:right, after_path)
   tablediff.compare(columns, () => before.next_row(columns), () => after.next_row(columns))
 }
 
 // The file only gets its name once the report has come, since until then its records may be wrong.
 fn compare_and_save(before_path: Path, after_path: Path, name: Setting) -> Report<Int> {
   columns = customer_columns()
-  var before = Export.open(before_path), after = Export.open(after_path)
+  var before = Export.open(:left, before_path), after = Export.open(:right, after_path)
   var report: Report<Int>? = none
   new_file.save(name, (edit out) => {
     out.add(differences.header(columns))

@@ -269,3 +269,18 @@ test "whatever columns the left has, the loss of any of them is noticed" (others
 test "columns that only the right has are no loss" (others: [(u8, Text)]) {
   expect is_called_intact(export_of(names_with([])), export_of(names_with(others)))
 }
+
+test "a column that was renamed on the left is named both ways" {
+  expect compare_exports(header.replace("phone", "tel"), header) fails BadExport {
+    file: "before.csv",
+    line: 1,
+    problem: "there's no column called phone, and the demo doesn't compare the column 'tel'",
+  }
+}
+
+test "a header is checked wherever it begins and ends" {
+  start = each("", "\u{feff}", "\n\r\n")
+  end = each("", "\n", "\r\n")
+  expect is_called_intact(start + header.trim() + end, header)
+  expect not is_compared(start + header.trim() + each(",", ",iban", ",\"a\nb\"") + end, header)
+}
