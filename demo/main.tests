@@ -284,3 +284,36 @@ test "a header is checked wherever it begins and ends" {
   expect is_called_intact(start + header.trim() + end, header)
   expect not is_compared(start + header.trim() + each(",", ",iban", ",\"a\nb\"") + end, header)
 }
+
+fn export_of_phones(phones: [Str]) -> Text {
+  var contents: Text = header
+  for at, phone in phones { contents.add("{at + 1},a,b,c,d,0,{phone}\n") }
+  contents
+}
+
+test "a phone that lost more than its punctuation has changed" with scenarios {
+  with_samples(() => {
+    left = ["1-800-FLOWERS", "+20 ١٢٣", "555-0101 x12", "+1 (555) 010.1/2", "1-800-FLOWERS"]
+    right = ["1-800", "+20 ???", "555-0101 12", "155501012", "1 800 FLOWERS"]
+    write_file("left.csv", export_of_phones(left))
+    write_file("right.csv", export_of_phones(right))
+
+    run = run_command("left.csv right.csv out.csv")
+    expect run.exit_code == 1 and run.stdout.contains("\nphone           3          2\n")
+    expect read_file("out.csv") == differences_header + """
+      changed,left,1,phone,a,b,c,d,0,1-800-FLOWERS
+      changed,right,1,phone,a,b,c,d,0,1-800
+      changed,left,2,phone,a,b,c,d,0,+20 ١٢٣
+      changed,right,2,phone,a,b,c,d,0,+20 ???
+      changed,left,3,phone,a,b,c,d,0,555-0101 x12
+      changed,right,3,phone,a,b,c,d,0,555-0101 12
+
+      """
+  })
+}
+
+test "phones with no digit from 0 to 9 only match if they're identical" {
+  (left, right) = each(("-", ""), ("ask Ann", "askAnn"), ("١٢ ٣", "١٢٣"))
+  expect not is_called_intact(export_of_phones([left]), export_of_phones([right]))
+  expect is_called_intact(export_of_phones([left]), export_of_phones([left]))
+}
