@@ -317,3 +317,47 @@ test "phones with no digit from 0 to 9 only match if they're identical" {
   expect not is_called_intact(export_of_phones([left]), export_of_phones([right]))
   expect is_called_intact(export_of_phones([left]), export_of_phones([left]))
 }
+
+const harmless: List<Char> = " +-./()".char_list()
+
+fn phones_match(left: Text, right: Text) -> Bool {
+  phone = customer_columns().first_where(it => it.name == "phone") else panic("there's no phone")
+  phone.matches(left, right)
+}
+
+test "of all characters, a phone may only lose or gain a space or one of the six marks" {
+  for code in u32(0)..0x110000 {
+    c = Char.of(code) else continue
+    expect phones_match("5{c}5", "55") == harmless.has(c)
+    expect phones_match("55", "55{c}") == harmless.has(c)
+  }
+}
+
+// Puts each mark at its place among the characters.
+fn punctuated(chars: [Char], marks: [(u8, u8)]) -> Text {
+  var phone = copy chars
+  for (place, pick) in marks {
+    phone.insert(Int(place) % (phone.size + 1), harmless[Int(pick) % harmless.size])
+  }
+
+  phone.map(c => "{c}").join("")
+}
+
+test "punctuation neither makes a change in a phone nor hides one" (
+  text: Text,
+  digit: u8,
+  left_marks: [(u8, u8)],
+  right_marks: [(u8, u8)],
+) {
+  chars = "{text}{digit}".char_list().filter(c => not harmless.has(c))
+  left = punctuated(chars, left_marks)
+  expect phones_match(left, punctuated(chars, right_marks))
+
+  for at in 0..chars.size {
+    var shorter = copy chars, swapped = copy chars
+    _ = shorter.remove(at)
+    swapped.swap(at, 0)
+    expect not phones_match(left, punctuated(shorter, right_marks))
+    expect phones_match(left, punctuated(swapped, right_marks)) == (swapped == chars)
+  }
+}
