@@ -31,7 +31,8 @@
     that many rows from its first key to its last, all unmatched, and no unmatched row just before or
     after them.
 13. The first run shown for a side is as long as any that it has.
-14. When the demo says that my data is intact, every column of my left export has been compared.
+14. When the demo says that my data is intact, every column of my left export has been compared, and no
+    phone has lost or changed anything but spaces and the six marks `+ - . / ( )`.
 
 ## Other rules
 - A number is an optional sign, ASCII digits with an optional point, and an optional exponent that
@@ -55,6 +56,7 @@
 - The demo refuses a file whose header lacks one of its columns, even an empty file.
 - If the left header both lacks a column and has one that isn't compared, the refusal names the first of
   each. A column with no name, as after a trailing comma, is one that isn't compared.
+- In a phone, a space is U+0020 alone. Losing a tab or a no-break space is a change.
 - In the demo's file of differences, the id is the key as a number, so an export's `007` is `7`.
 - If the demo is killed, as by Ctrl-C, its file of differences doesn't appear, but a hidden
   `.partial-…` file stays in that folder. It doesn't get in the way of another run.

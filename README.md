@@ -195,6 +195,8 @@ It compares two exports of a customer table by `id`, in the columns `name`, `ema
 `balance` and `phone`, which may be in any order.
 - If the left export has any other column, the demo refuses, and names the file and the first such
   column. One that only the right has is ignored, since nothing was lost.
+- Two phones that aren't identical only match if they have a digit from 0 to 9, and are the same once
+  spaces and the six marks `+ - . / ( )` are left out.
 
 ## Memory
 Two million pairs of three-column rows take about a second, and under 1 MB. Memory grows with the

@@ -18,16 +18,18 @@ fn customer_columns() -> List<Column> {
     Column.exact("city"),
     Column.exact("postcode"),
     Column.within("balance", 0.01),
-    Column.custom("phone", same_digits),
+    Column.custom("phone", same_phone),
   ]
 }
 
-fn same_digits(left: Cell, right: Cell) -> Bool {
-  digits = digits_of(left else "")
-  not digits.is_empty() and digits == digits_of(right else "")
+fn same_phone(left: Cell, right: Cell) -> Bool {
+  phone = unpunctuated(left else "")
+  phone.any(byte => byte.is_digit()) and phone == unpunctuated(right else "")
 }
 
-fn digits_of(phone: Str) -> List<u8> { phone.bytes.filter(byte => byte.is_digit()) }
+fn unpunctuated(phone: Str) -> List<u8> {
+  phone.bytes.filter(byte => byte is not ' ' | '+' | '-' | '.' | '/' | '(' | ')')
+}
 
 type Export {
   side: Side,

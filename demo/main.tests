@@ -35,8 +35,8 @@ test "a row that can't be read stops the comparison" {
 }
 
 test "a phone number may be punctuated differently, but not lost" {
-  expect same_digits("555-0101", "5550101")
-  expect not same_digits("555-0101", "5550102") and not same_digits("ask Ann", "")
+  expect same_phone("555-0101", "5550101")
+  expect not same_phone("555-0101", "5550102") and not same_phone("ask Ann", "")
 }
 
 test "two exports that failed aren't called intact" {
