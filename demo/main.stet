@@ -132,6 +132,10 @@ fn compare_and_save(before_path: Path, after_path: Path, name: Setting) -> Repor
 }
 
 fn main() -> u8 {
+  // There's only a verdict once a write has succeeded. A print that's buffered may still be lost.
+  claim if result <= 1 { io.write_stdout returned _ }
+  claim if result == 2 { Log.line called }
+
   report = match Env.args() {
     [before, after] => compare_files("{before}", "{after}")
     [before, after, name] => compare_and_save("{before}", "{after}", name)

@@ -1,4 +1,4 @@
-import system { FakeDisk }
+import system { FakeDisk, FakeEnv, FakeLog, FakeStdout, FsError }
 import tasks
 import server/scenarios { main_host, read_file, run_command, write_file }
 
@@ -360,4 +360,34 @@ test "punctuation neither makes a change in a phone nor hides one" (
     expect not phones_match(left, punctuated(shorter, right_marks))
     expect phones_match(left, punctuated(swapped, right_marks)) == (swapped == chars)
   }
+}
+
+// Runs main on the samples, with a standard output that gives this answer. Returns the exit code,
+// the messages and the new files.
+fn run_with_output(
+  answer: Stdout.write_unbuffered,
+  arguments: Str,
+) -> (u8, List<Text>, List<Text>) {
+  var disk = FakeDisk.new()
+  disk.files["before.csv"] = copy before_csv
+  disk.files["after.csv"] = copy after_csv
+  env = FakeEnv { arguments: arguments.words().map(word => word), trusts_arguments: true }
+  with Fs, Disk, FileInfo, FileControl = take disk, Env = take env, Log = FakeLog.new() {
+    with Stdout, Console = FakeStdout.new() {
+      names = io.list_names(".")
+      Stdout.write_unbuffered.answer_next(answer)
+      (main(), Log.lines, io.list_names(".").filter(name => not names.has(name)))
+    }
+  }
+}
+
+test "however the report is lost, the demo says so, exits with 2 and leaves no file" {
+  reason = each(FsError.all.filter(it => it != :closed))
+  (code, messages, new_files) = run_with_output(
+    each(:failed(reason), :torn(10), :timed_out, :canceled),
+    "before.csv {each("before.csv", "after.csv")} {each("", "out.csv")}",
+  )
+
+  expect code == 2 and new_files.is_empty()
+  expect messages is [message] and message.starts_with("couldn't write the report")
 }
