@@ -33,6 +33,8 @@
 13. The first run shown for a side is as long as any that it has.
 14. When the demo says that my data is intact, every column of my left export has been compared, and no
     phone has lost or changed anything but spaces and the six marks `+ - . / ( )`.
+15. When the demo exits with 0 or 1, its whole report has been written. When it exits with 2, it has said
+    why and left no new file.
 
 ## Other rules
 - A number is an optional sign, ASCII digits with an optional point, and an optional exponent that

@@ -187,8 +187,8 @@ The demo writes the differences to a CSV file, if you name one:
 
 Each row that's handed over is a record of `kind,side,id,changed_columns` and its exact cells, so a
 changed pair has two, left first. Tolerated pairs aren't written. The file only appears once it's
-complete. If the name is taken, or the demo can't finish, it exits with 2, prints no report and leaves
-no new file.
+complete. If the name is taken, or the demo can't finish the file, it exits with 2, prints no report and
+leaves no new file.
 
 ## The demo
 It compares two exports of a customer table by `id`, in the columns `name`, `email`, `city`, `postcode`,
@@ -197,6 +197,11 @@ It compares two exports of a customer table by `id`, in the columns `name`, `ema
   column. One that only the right has is ignored, since nothing was lost.
 - Two phones that aren't identical only match if they have a digit from 0 to 9, and are the same once
   spaces and the six marks `+ - . / ( )` are left out.
+- It exits with 0 if the data is intact and 1 if it differs, once the whole report has been written.
+- If it refuses, or can't write the report, it says why, exits with 2 and leaves no new file. A report
+  that failed partway may have been partly written.
+- If a reader such as `head` closes its pipe before the report is written, the demo ends quietly,
+  with 141. Its file of differences stays, and is complete.
 
 ## Memory
 Two million pairs of three-column rows take about a second, and under 1 MB. Memory grows with the
@@ -267,6 +272,10 @@ that your program gets. Its printed text is only tested. [meaning.stet](meaning.
 - Under either tolerance, cells that aren't identical match exactly when both are numbers, and are
   within it by exact arithmetic. The tolerance is the decimal that its float prints as.
 
+**The demo**
+- It only exits with 0 or 1 after a write to standard output has succeeded, and with 2 after it has
+  logged a message. What those say, and that no file is left, is only tested.
+
 ### Where the proofs stop
 - They cover keys of the types Int, Text, `time.Date`, `(Int, Int)` and `(Text, time.Date, Int)`.
   Other keys run the same code, and can be added to [proved.stet](proved.stet).
@@ -288,7 +297,8 @@ that your program gets. Its printed text is only tested. [meaning.stet](meaning.
 - That a difference is handed over before either source gives a second row with a higher key, and that
   none is handed over after a refusal.
 - That when a receiver fails, the comparison ends with that same failure.
-- The demo, including its file of differences on a disk that's full or fails.
+- The rest of the demo, including its columns and phones, and its report and its file of differences on
+  a disk that's full or fails.
 - Memory. On Linux, [test/large.stet](test/large.stet) fails if millions of rows with few
   combinations add over 1 MB, or half a million combinations add over 90 MB.
   [test/wide.stet](test/wide.stet) fails if 2 MB of examples add over 16 MB,

@@ -131,6 +131,10 @@ fn compare_and_save(before_path: Path, after_path: Path, name: Setting) -> Repor
   report else panic("the file is only saved after a comparison")
 }
 
+// A reader such as `head` has stopped on purpose. This is how a shell shows a program that it
+// ended.
+const closed_pipe_code: u8 = 141
+
 fn main() -> u8 {
   // There's only a verdict once a write has succeeded. A print that's buffered may still be lost.
   claim if result <= 1 { io.write_stdout returned _ }
@@ -148,6 +152,13 @@ fn main() -> u8 {
     return 2
   }
 
-  Console.print("{report}")
+  // The report comes after the file, so that none is printed if the file can't be saved.
+  io.write_stdout("{report}\n") catch e {
+    if e.reason is :closed { return closed_pipe_code }
+    Log.line("couldn't write the report: {e}")
+    if Env.args() is [_, _, name] { new_file.discard("{name}") }
+    return 2
+  }
+
   if report.is_intact() { 0 } else { 1 }
 }

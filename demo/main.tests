@@ -391,3 +391,7 @@ test "however the report is lost, the demo says so, exits with 2 and leaves no f
   expect code == 2 and new_files.is_empty()
   expect messages is [message] and message.starts_with("couldn't write the report")
 }
+
+test "a reader that closes its pipe ends the demo quietly, and the file stays" {
+  expect run_with_output(:failed(:closed), "before.csv after.csv out.csv") == (141, [], ["out.csv"])
+}

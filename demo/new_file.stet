@@ -21,7 +21,13 @@ pub fn save<E>(name: Setting, fill: fn(edit Writer) fails E | io.Error) fails E 
     written = path
     io.sync_parent(path)
   } catch e {
-    io.remove(written) catch problem { Log.line("can't clean up: {problem}") }
+    discard(written)
     fail e
   }
+}
+
+// Removes a file that this run wrote. The run has already failed, so another failure is only
+// logged.
+pub fn discard(path: Path) {
+  io.remove(path) catch problem { Log.line("can't clean up: {problem}") }
 }
