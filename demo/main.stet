@@ -40,7 +40,7 @@ type Export {
   is_header_checked: Bool = false,
 }
 
-data BadExport { file: Text, line: Int, problem: Text }
+pub data BadExport { file: Text, line: Int, problem: Text }
 
 BadExport is Shown {
   fn text(self) -> Text { "{@file}, line {@line}: {@problem}" }
@@ -107,7 +107,7 @@ fn Export.problem(self, problem: Text) -> BadExport {
   BadExport { file: "{@path}", line: @rows.line, problem }
 }
 
-fn compare_files(before_path: Path, after_path: Path) -> Report<Int> {
+pub fn compare_files(before_path: Path, after_path: Path) -> Report<Int> {
   columns = customer_columns()
   var before = Export.open(:left, before_path), after = Export.open(:right, after_path)
   tablediff.compare(columns, () => before.next_row(columns), () => after.next_row(columns))

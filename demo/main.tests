@@ -395,3 +395,22 @@ test "however the report is lost, the demo says so, exits with 2 and leaves no f
 test "a reader that closes its pipe ends the demo quietly, and the file stays" {
   expect run_with_output(:failed(:closed), "before.csv after.csv out.csv") == (141, [], ["out.csv"])
 }
+
+// The row takes this many bytes, with its line ending.
+fn row_of_size(size: Int, line_end: Str) -> Text {
+  rest = ",b,c,d,0,5{line_end}"
+  "1," + "a".repeat(size - 2 - rest.size) + rest
+}
+
+test "a row may take 1 MiB with its line ending, and no more" {
+  line_end = each("\n", "\r\n", "")
+  longest = header + row_of_size(1_048_576, line_end)
+  expect is_called_intact(longest, longest)
+
+  too_long = header + row_of_size(1_048_577, line_end)
+  expect compare_exports(too_long, too_long) fails BadExport {
+    file: "before.csv",
+    line: 2,
+    problem: "a row is too long",
+  }
+}
