@@ -35,6 +35,7 @@
     phone has lost or changed anything but spaces and the six marks `+ - . / ( )`.
 15. When the demo exits with 0 or 1, its whole report has been written. When it exits with 2, it has said
     why and left no new file.
+16. No export, however damaged, has to fit in memory for the demo to refuse it.
 
 ## Other rules
 - A number is an optional sign, ASCII digits with an optional point, and an optional exponent that
@@ -58,6 +59,7 @@
 - The demo refuses a file whose header lacks one of its columns, even an empty file.
 - If the left header both lacks a column and has one that isn't compared, the refusal names the first of
   each. A column with no name, as after a trailing comma, is one that isn't compared.
+- A row that's too long is named by the line on which it starts, even if it has several.
 - In a phone, a space is U+0020 alone. Losing a tab or a no-break space is a change.
 - In the demo's file of differences, the id is the key as a number, so an export's `007` is `7`.
 - If the demo is killed, as by Ctrl-C, its file of differences doesn't appear, but a hidden

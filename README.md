@@ -197,6 +197,8 @@ It compares two exports of a customer table by `id`, in the columns `name`, `ema
   column. One that only the right has is ignored, since nothing was lost.
 - Two phones that aren't identical only match if they have a digit from 0 to 9, and are the same once
   spaces and the six marks `+ - . / ( )` are left out.
+- A row may take up to 1 MiB, with its line ending, which is LF or CR LF. A longer one is refused as soon
+  as that much has been read, naming the file and the line.
 - It exits with 0 if the data is intact and 1 if it differs, once the whole report has been written.
 - If it refuses, or can't write the report, it says why, exits with 2 and leaves no new file. A report
   that failed partway may have been partly written.
@@ -302,8 +304,9 @@ that your program gets. Its printed text is only tested. [meaning.stet](meaning.
 - Memory. On Linux, [test/large.stet](test/large.stet) fails if millions of rows with few
   combinations add over 1 MB, or half a million combinations add over 90 MB.
   [test/wide.stet](test/wide.stet) fails if 2 MB of examples add over 16 MB,
-  [test/receiver.stet](test/receiver.stet) if handing over millions of differences adds over 1 MB, and
-  [test/runs.stet](test/runs.stet) if a million runs do. No test checks speed.
+  [test/receiver.stet](test/receiver.stet) if handing over millions of differences adds over 1 MB,
+  [test/runs.stet](test/runs.stet) if a million runs do, and [test/damaged.stet](test/damaged.stet) if
+  the demo adds over 12 MB to refuse damaged exports of up to 1 GiB. No test checks speed.
 
 Whole reports from all four calls, and the differences that they hand over, are also compared with a
 slow model, on generated rows and with a column of each kind.

@@ -47,18 +47,23 @@ BadExport is Shown {
 }
 
 fn Export.open(side: Side, path: Path) -> Export {
-  Export {
-    side,
-    path,
-    file: io.open(path),
-    lines: streams.LineReader.new(system.no_limit),
-    rows: csv.named_line_reader(','),
+  rows = csv.named_line_reader(',')
+
+  // No line can be longer than a row, so there's no need to find the end of one that is.
+  lines = streams.LineReader.new_fail_fast(rows.max_row_bytes)
+  Export { side, path, file: io.open(path), lines, rows }
+}
+
+fn Export.next_line(edit self) -> Bool {
+  @file.next_line(edit @lines) catch io.Error { reason: :too_large, line_number, .. } {
+    line = if @rows.is_mid_row() { @rows.line } else { line_number }
+    fail BadExport { file: "{@path}", line, problem: "{csv.ErrorKind.row_too_long.message()}" }
   }
 }
 
 fn Export.next_row(edit self, columns: [Column]) -> Row<Int>? {
   loop {
-    has_line = @file.next_line(edit @lines)
+    has_line = @next_line()
     outcome = if has_line { @rows.add_line(@lines.line_with_ending()) } else { @rows.end() }
     match outcome {
       :row => return @current_row(columns)
