@@ -274,3 +274,40 @@ test "composed text has no escapes, even if it has combining marks" {
 
   expect "{report}".ends_with("Only on the left:\n  key 1: \"{text}\"")
 }
+
+test "a blank character is an escape, in a cell, a key and a refusal" {
+  (text, printed): (Text, Text) = each(
+    ("a\u{2800}b", `"a\u{2800}b"`),
+    ("a\u{13441}", `"a\u{13441}"`),
+    ("a\u{13442}", `"a\u{13442}"`),
+    ("a\u{16fe4}", `"a\u{16fe4}"`),
+    ("a\u{1d159}", `"a\u{1d159}"`),
+  )
+
+  expect_printed_as(text, printed)
+}
+
+test "a Braille letter isn't" { expect_printed_as("a\u{2801}b", "\"a\u{2801}b\"") }
+
+fn expect_printed_as(text: Text, printed: Text) {
+  report = tablediff.compare_lists(
+    exact_columns(["name"]),
+    [Row<Text> { key: text, cells: ["a b"] }],
+    [Row<Text> { key: text, cells: [some(text)] }],
+  )
+
+  expect "{report}".lines().last() == "    key {printed}: \"a b\" -> {printed}"
+
+  disorder = tablediff.OutOfOrder { side: :left, row_number: 2, key: text, previous_key: text }
+  expect "{disorder}".starts_with("key {printed} is out of order: it follows {printed},")
+
+  width = tablediff.WrongWidth {
+    side: :left,
+    row_number: 1,
+    key: text,
+    cell_count: 1,
+    column_count: 2,
+  }
+
+  expect "{width}".starts_with("key {printed} has")
+}
