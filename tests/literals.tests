@@ -4,6 +4,15 @@ import tablediff { Column, OutOfOrder, Row, WrongWidth }
 import time { Date }
 import unicode
 
+// These are drawn as nothing, though Unicode doesn't call them spaces. Only their names say so.
+const blanks: List<Char> = [
+  '\u{2800}',   // BRAILLE PATTERN BLANK
+  '\u{13441}',  // EGYPTIAN HIEROGLYPH FULL BLANK
+  '\u{13442}',  // EGYPTIAN HIEROGLYPH HALF BLANK
+  '\u{16fe4}',  // KHITAN SMALL SCRIPT FILLER
+  '\u{1d159}',  // MUSICAL SYMBOL NULL NOTEHEAD
+]
+
 // Reads the quoted text after a label, as a person would. So it misses what takes up no room, takes
 // any blank for a space, and can't tell how a letter is composed.
 fn read_after(label: Str, printed: Str) -> Text {
@@ -15,7 +24,7 @@ fn read_after(label: Str, printed: Str) -> Text {
       '"' => return text
       '\\' => text.push_char(read_escape(edit rest))
       _ if unicode.is_default_ignorable(c) or c.is_unsafe_to_print() => {}
-      _ if unicode.trim("{c}").is_empty() => text.push(' ')
+      _ if unicode.trim("{c}").is_empty() or blanks.has(c) => text.push(' ')
       else => text.push_char(c)
     }
   }
@@ -84,6 +93,16 @@ test "so can each character of 16 bits" {
   }
 
   expect_readable(text)
+}
+
+test "so can each character beyond those, in a cell" {
+  plane = each(u32(1)..=16)
+  var text = ""
+  for code in plane << 16..(plane + 1) << 16 {
+    if Char.of(code) is some(c) { text.push_char(c) }
+  }
+
+  expect read_after("null -> ", printed_change("", text)) == text
 }
 
 test "so can text that looks like an escape, or has rarer characters" {
