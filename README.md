@@ -109,7 +109,8 @@ Runs only on the left:
 
 ### Keys and cells in print
 In a report or a refusal, text is quoted, and what you couldn't otherwise see is an escape.
-- A character that can't be seen is one, such as `\u{a0}` for a no-break space.
+- A character that can't be seen is one, such as `\u{a0}` for a no-break space, or `\u{2800}` for a
+  blank Braille character.
 - If a letter with its accents (a grapheme) isn't in Unicode's composed form (NFC), each of its
   characters outside ASCII is one, as in `"Zoë José" -> "Zoë Jose\u{301}"`. Other letters print as they
   are. Nothing is normalized for comparing or ordering.

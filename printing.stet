@@ -167,5 +167,10 @@ fn escape_unclear(text: Str) -> Text {
 }
 
 fn is_visible(c: Char) -> Bool {
-  unicode.is_printable(c) and not unicode.is_default_ignorable(c)
+  unicode.is_printable(c) and not unicode.is_default_ignorable(c) and not is_blank(c)
+}
+
+// Unicode counts these as letters, marks or symbols, but they're drawn as nothing.
+fn is_blank(c: Char) -> Bool {
+  c is '\u{2800}' | '\u{13441}' | '\u{13442}' | '\u{16fe4}' | '\u{1d159}'
 }
