@@ -311,3 +311,16 @@ fn expect_printed_as(text: Text, printed: Text) {
 
   expect "{width}".starts_with("key {printed} has")
 }
+
+test "an accent after a control character or a `\\u` escape is an escape too" {
+  (text, printed): (Text, Text) = each(
+    ("x\t\u{301}\u{302}", `"x\x09\u{301}\u{302}"`),
+    ("x\n\u{308}", `"x\n\u{308}"`),
+    ("x\u{7f}\u{301}", `"x\u{7f}\u{301}"`),
+    ("x\u{a0}\u{301}", `"x\u{a0}\u{301}"`),
+  )
+
+  expect_printed_as(text, printed)
+}
+
+test "an accent on a digit isn't" { expect_printed_as("x9\u{301}", "\"x9\u{301}\"") }
