@@ -159,6 +159,73 @@ test "an accent never merges with the escape before it" {
   expect printed_change("", "\u{e}\u{301}").ends_with(`"\x0e\u{301}"`)
 }
 
+fn printed_cell(text: Text) -> Text {
+  printed = printed_change("", text)
+  (_, cell) = (printed.lines().last() else "").cut_text("null -> ")
+  cell else panic("there's no change")
+}
+
+fn is_mark(c: Char) -> Bool { unicode.category(c).label.starts_with("M") }
+
+test "no mark of any script sits on an escape" {
+  before =
+    each("\u{0}", "\t", "\n", "\r", "\u{1f}", "\u{7f}", "\u{85}", "\u{a0}", "\u{2800}", "\u{958}")
+  var text = ""
+  for code in u32(0)..0x110000 {
+    if Char.of(code) is some(c) and is_mark(c) { text.add("{before}{c}") }
+  }
+
+  expect printed_cell(text).is_ascii()
+}
+
+// Each is how some text is printed, and whether that ends with an escape that a mark can't sit on.
+// Some only look as if they do.
+const bases: List<(Text, Text, Bool)> = [
+  ("\t", `\x09`, true),
+  ("\n", `\n`, true),
+  ("\u{1b}", `\x1b`, true),
+  ("\u{7f}", `\u{7f}`, true),
+  ("\u{200d}", `\u{200d}`, true),
+  ("\u{16fe4}", `\u{16fe4}`, true),
+  ("e\u{301}", `e\u{301}`, true),
+  ("\\", `\\`, false),
+  ("\"", `\"`, false),
+  ("n", "n", false),
+  ("x09", "x09", false),
+  (`u{a0}`, `u{a0}`, false),
+  ("9", "9", false),
+  ("\u{915}", "\u{915}", false),
+]
+
+// There's one of each category, and none composes with anything.
+const marks: List<Char> = ['\u{20d7}', '\u{93e}', '\u{20dd}']
+
+fn expect_marks_right(picks: [Int]) {
+  var text = "", printed = "", is_after_escape = false
+  for pick in picks {
+    if bases.get(pick) is some((base, printed_base, is_escape)) {
+      text.add(base)
+      printed.add(printed_base)
+      is_after_escape = is_escape
+    } else {
+      mark = marks[pick - bases.size]
+      text.push_char(mark)
+      printed.add(if is_after_escape { "\\u\{{Int(mark).hex(1)}\}" } else { "{mark}" })
+    }
+  }
+
+  expect printed_cell(text) == "\"{printed}\""
+}
+
+test "a mark that can be seen is an escape just when it follows one" (picks: [u8]) {
+  expect_marks_right(picks.map(pick => Int(pick) % (bases.size + marks.size)))
+}
+
+test "that holds however many backslashes come first" {
+  backslash = bases.find_where(base => base.0 == "\\") else panic("there's no backslash")
+  expect_marks_right(List.filled(each(0..4), backslash) + [each(0..bases.size), bases.size])
+}
+
 // This prints without quotes, so its backslash doesn't begin an escape.
 data Login { name: Text }
 
