@@ -54,8 +54,8 @@
 - A printed list of unmatched rows, runs or duplicate keys that's cut short ends with how many are left
   out, as in `and 2 more`, `and 1 more run` or `and 1,500 more keys`. If none is listed, its section is
   left out.
-- Letters are taken as a reader sees them in print, so an accent after a control character is escaped.
-  A newline and U+0301 read `\n\u{301}`.
+- Letters are taken as a reader sees them in print. So if a key of your own type prints a bare `\n` or
+  `\x09`, an accent after that is escaped, as it is after a control character.
 - The demo refuses a file whose header lacks one of its columns, even an empty file.
 - If the left header both lacks a column and has one that isn't compared, the refusal names the first of
   each. A column with no name, as after a trailing comma, is one that isn't compared.

@@ -114,6 +114,8 @@ In a report or a refusal, text is quoted, and what you couldn't otherwise see is
 - If a letter with its accents (a grapheme) isn't in Unicode's composed form (NFC), each of its
   characters outside ASCII is one, as in `"Zoë José" -> "Zoë Jose\u{301}"`. Other letters print as they
   are. Nothing is normalized for comparing or ordering.
+- An accent (any combining mark) is one if it comes straight after a control character, or after any
+  character that's printed as `\u{…}`. So `x`, a tab and U+0301 read `"x\x09\u{301}"`.
 
 Different letters that merely resemble each other, such as a Latin a and a Cyrillic а, print as they
 are, so a change from one to the other can still look like no change.

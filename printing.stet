@@ -149,21 +149,35 @@ fn literal<T: Shown + Copy>(value: T) -> Text {
 }
 
 // Escapes what a reader would miss or take for something else, since a move often damages just
-// that. A letter that isn't in its composed form (NFC) looks the same as the one that is.
+// that. A letter that isn't in its composed form (NFC) looks the same as the one that is, and a
+// mark that follows an escape would sit on it.
 fn escape_unclear(text: Str) -> Text {
-  var escaped = ""
+  var escaped = "", is_after_escape = false
   for letter in unicode.graphemes(text) {
     is_composed = letter.is_ascii() or unicode.nfc(letter) == letter
     for c in letter.chars {
-      if is_visible(c) and (is_composed or Int(c) < 0x80) {
-        escaped.push_char(c)
-      } else {
-        escaped.add("\\u\{{Int(c).hex(1)}\}")
-      }
+      is_stray_mark = is_mark(c) and (is_after_escape or ends_with_quoted_control(escaped))
+      is_clear = is_visible(c) and (is_composed or Int(c) < 0x80) and not is_stray_mark
+      if is_clear { escaped.push_char(c) } else { escaped.add("\\u\{{Int(c).hex(1)}\}") }
+      is_after_escape = not is_clear
     }
   }
 
   escaped
+}
+
+fn is_mark(c: Char) -> Bool {
+  unicode.category(c) is :nonspacing_mark | :spacing_mark | :enclosing_mark
+}
+
+// Quoting turns a control character into `\n` or the likes of `\x09`, and doubles a real backslash.
+fn ends_with_quoted_control(text: Str) -> Bool {
+  (_, some(code)) = text.last_bytes(`\x09`.size).cut_last('\\') else return false
+  is_hex = code.size == 3 and code.strip_prefix("x")?.parse_digits(16) is not none
+  if code != "n" and not is_hex { return false }
+
+  (_, backslashes) = unicode.split_suffix_where(text.trim_suffix(code), c => c == '\\')
+  backslashes.size % 2 == 1
 }
 
 fn is_visible(c: Char) -> Bool {
