@@ -1,10 +1,7 @@
 # Notes
 
 ## Open questions
-- How many runs should a report list? The ticket asks for a line for each run, but a million rows can
-  have 333,333 runs, and keeping them all would break rule 7. So runs are examples like any others:
-  each side lists its longest `max_examples` (3 by default), and counts the rest. Should they have a
-  limit of their own instead?
+None.
 
 ## Rules that must always hold
 1. Every row of both sources is counted exactly once: as equal, changed, unmatched or sharing a
@@ -61,6 +58,5 @@
   each. A column with no name, as after a trailing comma, is one that isn't compared.
 - A row that's too long is named by the line on which it starts, even if it has several.
 - In a phone, a space is U+0020 alone. Losing a tab or a no-break space is a change.
-- In the demo's file of differences, the id is the key as a number, so an export's `007` is `7`.
 - If the demo is killed, as by Ctrl-C, its file of differences doesn't appear, but a hidden
   `.partial-…` file stays in that folder. It doesn't get in the way of another run.

@@ -62,6 +62,9 @@ A row has a key, and one cell for each column. A cell is text, or none for a nul
 Int, a Text, a date, a tuple of those, or any other ordered type but a float. Both sources have to
 ascend in that type's order. Text is ordered by its bytes, so in SQL sort it with `COLLATE "C"`.
 
+A key that can't be printed, such as raw bytes, can be compared too. But its report can't be printed,
+and your program has to catch a refusal to learn the key. You can still read the fields of both.
+
 | Column | Besides identical cells, it accepts |
 |-|-|
 | `Column.exact(name)` | Nothing. A null isn't an empty text. |
@@ -200,6 +203,8 @@ It compares two exports of a customer table by `id`, in the columns `name`, `ema
   column. One that only the right has is ignored, since nothing was lost.
 - Two phones that aren't identical only match if they have a digit from 0 to 9, and are the same once
   spaces and the six marks `+ - . / ( )` are left out.
+- It reads an id as a number, so `007` and `7` are one key, which it prints and writes as `7`.
+- It has no nulls, so an empty cell is the same whether it's quoted or not.
 - A row may take up to 1 MiB, with its line ending, which is LF or CR LF. A longer one is refused as soon
   as that much has been read, naming the file and the line.
 - It exits with 0 if the data is intact and 1 if it differs, once the whole report has been written.

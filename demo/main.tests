@@ -414,3 +414,7 @@ test "a row may take 1 MiB with its line ending, and no more" {
     problem: "a row is too long",
   }
 }
+
+test "an id is a number, and an empty cell is the same quoted or not" {
+  expect is_called_intact(header + "007,a,,c,d,0,5\n", header + "7,a,\"\",c,d,0,5\n")
+}

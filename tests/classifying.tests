@@ -204,3 +204,11 @@ test "a fault anywhere in either source is passed on, and nothing is read after 
 
   panic("there was a report")
 }
+
+test "keys of raw bytes are compared, and a refusal that's caught has the key" {
+  low = Row<[u8; 2]> { key: [0, 255], cells: [] }
+  high = Row<[u8; 2]> { key: [1, 0], cells: [] }
+  report = tablediff.compare_lists([], [low, high], [high])
+  expect report.left.equal == 1 and report.unmatched_left_examples == [low]
+  expect tablediff.compare_lists([], [high, low], []) fails OutOfOrder { key: [0, 255], .. }
+}
