@@ -205,8 +205,8 @@ It compares two exports of a customer table by `id`, in the columns `name`, `ema
   spaces and the six marks `+ - . / ( )` are left out.
 - It reads an id as a number, so `007` and `7` are one key, which it prints and writes as `7`.
 - It has no nulls, so an empty cell is the same whether it's quoted or not.
-- A row may take up to 1 MiB, with its line ending, which is LF or CR LF. A longer one is refused as soon
-  as that much has been read, naming the file and the line.
+- A row may take up to 1 MiB, with its line ending, which is LF or CR LF. A longer one is refused, naming
+  the file and the line, however much of it is still to come.
 - It exits with 0 if the data is intact and 1 if it differs, once the whole report has been written.
 - If it refuses, or can't write the report, it says why, exits with 2 and leaves no new file. A report
   that failed partway may have been partly written.
