@@ -94,6 +94,9 @@ or with `WrongWidth` if a row has too many or too few cells. Both name the sourc
 key. A failure of your own source is passed on. Stet doesn't let one function pass on these failures
 for two types of key, so if you compare such tables side by side, catch them.
 
+The log cuts a line at about 1,000 bytes, so with very long keys a logged refusal loses its source and
+row, which come last. Two keys of 600 bytes are enough. Catch the refusal to read all of its fields.
+
 ### Runs
 A run is two or more rows that follow one another in their source and are all unmatched, taken as far
 as it goes in both directions. So a batch that never loaded shows as one range of keys:
@@ -195,6 +198,9 @@ Each row that's handed over is a record of `kind,side,id,changed_columns` and it
 changed pair has two, left first. Tolerated pairs aren't written. The file only appears once it's
 complete. If the name is taken, or the demo can't finish the file, it exits with 2, prints no report and
 leaves no new file.
+
+The file has whole customer rows, and gets its permissions from your umask. So it can be more public
+than the exports, even if only their owner can read them.
 
 ## The demo
 It compares two exports of a customer table by `id`, in the columns `name`, `email`, `city`, `postcode`,
