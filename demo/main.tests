@@ -162,6 +162,71 @@ test "the samples' differences are written, and the report stays the same" with 
   })
 }
 
+test "cells are written in the usual order, whatever order an export has" with scenarios {
+  with_samples(() => {
+    write_file("left.csv", header + "1,Ann,a@x,Oslo,0150,1,555\n")
+    write_file("right.csv", "phone,balance,postcode,city,email,name,id\n555,1,150,Oslo,a@x,Ann,1\n")
+    expect run_command("left.csv right.csv out.csv").exit_code == 1
+    expect read_file("out.csv") == differences_header + """
+      changed,left,1,postcode,Ann,a@x,Oslo,0150,1,555
+      changed,right,1,postcode,Ann,a@x,Oslo,150,1,555
+
+      """
+  })
+}
+
+test "an id may have a sign" with scenarios {
+  with_samples(() => {
+    write_file("left.csv", header + "-5,a,b,c,d,0,5\n+3,a,b,c,d,0,5\n")
+    write_file("right.csv", header + "3,a,b,c,d,0,5\n")
+    run = run_command("left.csv right.csv out.csv")
+    expect run.exit_code == 1 and run.stdout.contains("\nequal         1      1\n")
+    expect read_file("out.csv") == differences_header + "unmatched,left,-5,,a,b,c,d,0,5\n"
+  })
+}
+
+test "with too few or too many arguments, the demo prints its usage" with scenarios {
+  with_samples(() => {
+    expect_to_change_nothing(
+      each("", "before.csv", "before.csv after.csv out.csv more.csv"),
+      "usage: demo BEFORE.csv AFTER.csv [DIFFERENCES.csv]",
+    )
+  })
+}
+
+test "an export that doesn't exist is named" with scenarios {
+  with_samples(() => {
+    expect_to_change_nothing(
+      "before.csv gone.csv {each("", "out.csv")}",
+      `"gone.csv": no such file or folder`,
+    )
+  })
+}
+
+test "a header that has a name twice is refused, in either export" with scenarios {
+  with_samples(() => {
+    write_file("twice.csv", header.trim() + ",name\n")
+    expect_to_change_nothing(
+      "{each("twice.csv after.csv", "before.csv twice.csv")} {each("", "out.csv")}",
+      "twice.csv, line 1: two columns have the same name",
+    )
+  })
+}
+
+test "of several faults, the demo names the first that it comes to" with scenarios {
+  with_samples(() => {
+    write_file("no_header.csv", "")
+    write_file("bad_row.csv", header + "x,a,b,c,d,0,5\n")
+    (arguments, reason) = each(
+      ("no_header.csv gone.csv after.csv", `"gone.csv": no such file`),
+      ("no_header.csv before.csv after.csv", "exists"),
+      ("bad_row.csv no_header.csv", "bad_row.csv, line 2: the id isn't a whole number"),
+    )
+
+    expect_to_change_nothing(arguments, reason)
+  })
+}
+
 test "an intact copy gives only the header, and no file is ever replaced" with scenarios {
   with_samples(() => {
     expect run_command("before.csv before.csv out.csv").exit_code == 0

@@ -212,3 +212,14 @@ test "keys of raw bytes are compared, and a refusal that's caught has the key" {
   expect report.left.equal == 1 and report.unmatched_left_examples == [low]
   expect tablediff.compare_lists([], [high, low], []) fails OutOfOrder { key: [0, 255], .. }
 }
+
+test "if both sources are out of order, the fault that's read first is named" {
+  (left, side) = each((["1", "5", "4"][..], "right"), (["2", "1"][..], "left"))
+  refusal = ("{tablediff.compare_lists([], rows(left), rows(["2", "1"]))}") catch e { "{e}" }
+  expect refusal == "key 1 is out of order: it follows 2, in row 2 of the {side} source"
+}
+
+test "if both first rows have the wrong width, the left's is named, though its key is higher" {
+  refusal = ("{tablediff.compare_lists([], rows(["9 a"]), rows(["1 a"]))}") catch e { "{e}" }
+  expect refusal == "key 9 has 1 cell for 0 columns, in row 1 of the left source"
+}

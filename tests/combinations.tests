@@ -63,3 +63,22 @@ test "without options, a report lists 10 combinations with 3 examples each" {
   var lefts = left.reversed(), rights = right.reversed()
   expect tablediff.compare(columns, () => lefts.pop(), () => rights.pop()) == report
 }
+
+test "two columns with the same name are counted apart" {
+  report = tablediff.compare_lists(
+    exact_columns(["x", "x"]),
+    rows(["1 a b", "2 a b"]),
+    rows(["1 A b", "2 a B"]),
+  )
+
+  expect report.columns.map(column => column.changed) == [1, 1]
+  expect report.combinations.map(it => "{it.positions} {it.count}") == ["[0] 1", "[1] 1"]
+  expect "{report}".contains("""
+    Columns that changed together:
+      x: 1 row
+        key 1: x "a" -> "A"
+      x: 1 row
+        key 2: x "b" -> "B"
+
+    """)
+}

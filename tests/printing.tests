@@ -178,6 +178,23 @@ test "no key, cell or name can add a line or send a command to the terminal" {
   expect "{report}".chars.all(c => c == '\n' or not c.is_unsafe_to_print())
 }
 
+test "a control character in a column's name is replaced wherever the name is printed" {
+  report = tablediff.compare_lists(exact_columns(["a\tb\u{1b}"]), rows(["1 x"]), rows(["1 y"]))
+  name = "a\u{fffd}b\u{fffd}"
+  expect "{report}".ends_with("""
+    column  changed  tolerated
+    {name}          1          0
+
+    Columns that changed together:
+      {name}: 1 row
+        key 1: {name} "x" -> "y"
+
+    Changes in each column:
+      {name}: 1 row
+        key 1: "x" -> "y"
+    """)
+}
+
 test "a refusal quotes a text key, so that its spaces show" {
   refusal = tablediff.OutOfOrder<Text> { side: :left, row_number: 2, key: "", previous_key: "a " }
   expect "{refusal}" == `key "" is out of order: it follows "a ", in row 2 of the left source`

@@ -1,4 +1,5 @@
 import tablediff { Report, Row, Run }
+import time { Date }
 import ./helpers { exact_columns, rows }
 
 fn rows_of(keys: [Int]) -> List<Row<Int>> { keys.map(key => Row { key, cells: ["a"] }) }
@@ -73,6 +74,16 @@ test "keys needn't be numbers" {
   expect report.right_runs == [Run<Text> { first_key: "bo", last_key: "cy", row_count: 2 }]
   expect "{report}".lines().last_items(2)
     == ["Runs only on the right:", `  keys "bo" to "cy": 2 rows`]
+}
+
+test "a run's keys may have several parts, and cross the end of a year" {
+  days = ["2026-12-30", "2026-12-31", "2027-01-01", "2027-01-02"].map(day => Row<(Text, Date)> {
+    key: ("east", Date.parse(day) else panic("not a date: {day}")),
+    cells: [],
+  })
+
+  expect "{tablediff.compare_lists([], days, days[3..])}".lines().last()
+    == `  keys ("east", 2026-12-30) to ("east", 2027-01-01): 3 rows`
 }
 
 test "a run's keys are escaped like any others" {
