@@ -1,4 +1,8 @@
-// Hands each difference to the caller's receiver as it's found, and keeps none of them.
+// Decides which differences the caller's receiver is handed, and when. None of them is kept.
+//
+// A duplicate is handed over before the next row is read, since only a few of a key's rows are kept
+// (`see_row`). Any other difference is only known once all of its key's rows have been read
+// (`see_key`).
 
 part of tablediff
 
@@ -21,8 +25,8 @@ pub fn Difference.key<K: Owned + Copy>(self) -> K {
   }
 }
 
-// What to hand over. With no receiver it's nothing, and then no difference is even built.
-type Wanted = nothing | faults | faults_and_tolerated
+// With no receiver, nothing is wanted.
+type Wanted = nothing | differences | differences_and_tolerated
 
 type Handover<K: Owned> {
   wanted: Wanted,
@@ -31,39 +35,64 @@ type Handover<K: Owned> {
   handed: ProofOnly<List<Difference<K>>> = proof_only([]),
 }
 
-// Hands over the rows that `row` shows to be duplicates, if any. It's about to join `own`.
-// A key's left rows are all taken first, so on the right they're in `earlier`.
-fn Handover.see_row<K: Owned + Copy, E>(
+// Hands over the rows that `row` shows to be duplicates, if any. It's about to join `rows`.
+fn Handover.see_row<K: Owned + Copy + Ordered, E>(
   edit self,
   side: Side,
   row: Row<K>,
-  own: KeyRows<K>,
-  earlier: KeyRows<K>,
+  rows: KeyRows<K>,
   receive: fn(Difference<K>) fails E,
 ) {
-  proved require @count == @handed.size and own.has_first_row() and earlier.has_first_row()
+  proved require @count == @handed.size and rows.is_sound()
+  proved require if side == :left { rows.rights.size == 0 }
   claim before call_receiver<K>(at, _, _) { is_next_difference<K>(at - old @count) }
   claim if succeeds { @has_noted_since(old self) and nothing_has_failed<K>() }
   claim every start: Handover<K> {
-    if succeeds and (old self).has_seen(start, side, own.rows, earlier.rows) {
-      @has_seen(start, side, own.rows + [row], earlier.rows)
+    if succeeds and (old self).has_seen(start, rows.lefts, rows.rights) {
+      if side == :left {
+        @has_seen(start, rows.lefts + [row], rows.rights)
+      } else {
+        @has_seen(start, rows.lefts, rows.rights + [row])
+      }
     }
   }
 
   if @wanted == :nothing { return }
 
-  if earlier.group.count <= 1 and own.group.count <= 1 {
-    if own.group.count == 0 { return }
+  if not rows.are_duplicates() {
+    if rows.count_on(side) == 0 { return }
 
     // This is the key's first repeat. Until now, its rows might have been paired or unmatched.
-    if earlier.group.count == 1 {
-      @send(:duplicate(:left, earlier.group.first_rows[0]), receive)
-    }
-
-    @send(:duplicate(side, own.group.first_rows[0]), receive)
+    if rows.left.count == 1 { @send(:duplicate(:left, rows.left.first_rows[0]), receive) }
+    if rows.right.count == 1 { @send(:duplicate(:right, rows.right.first_rows[0]), receive) }
   }
 
   @send(:duplicate(side, row), receive)
+}
+
+// Hands over the difference that a key's rows make, if there is one and it's wanted.
+fn Handover.see_key<K: Owned + Copy, E>(
+  edit self,
+  take outcome: Outcome<K>,
+  positions: Positions,
+  receive: fn(Difference<K>) fails E,
+) {
+  proved require @count == @handed.size
+  claim before call_receiver<K>(at, _, _) { is_next_difference<K>(at - old @count) }
+  claim if succeeds { @has_noted_since(old self) and nothing_has_failed<K>() }
+  claim if succeeds { @has_seen_outcome(old self, old outcome, positions) }
+
+  if @wanted == :nothing { return }
+
+  match take outcome {
+    :duplicates => {}  // `see_row` has handed these over.
+    :unmatched(side, row) => @send(:unmatched(side, row), receive)
+    :paired(pair) => if not positions.changed.is_empty() {
+      @send(:changed(pair, positions.changed, positions.tolerated), receive)
+    } else if @wanted == :differences_and_tolerated and not positions.tolerated.is_empty() {
+      @send(:tolerated(pair, positions.tolerated), receive)
+    }
+  }
 }
 
 fn Handover.send<K: Owned + Copy, E>(

@@ -13,30 +13,75 @@ spec fn Handover.describes<K: Owned + Copy + Ordered>(
   opaque
 
   if @wanted != :nothing {
-    are_all_differences(@handed, columns, left, right, @wanted == :faults_and_tolerated)
+    are_all_differences(@handed, columns, left, right, @wanted == :differences_and_tolerated)
       and report.is_sum_of(@handed)
   }
 }
 
-spec fn KeyRows.has_first_row(self) -> Bool {
-  @group.count == @rows.size
-    and if @rows.size > 0 {
-      @group.first_rows.size > 0 and identical(@group.first_rows[0], @rows[0])
+spec fn Positions.are_true_of<K: Owned>(self, columns: [Column], pair: Pair<K>) -> Bool {
+  @changed == positions_changed(columns.size, columns, pair)
+    and @tolerated == positions_tolerated(columns.size, columns, pair)
+}
+
+// It's the outcome of a key for which the two sources have these rows.
+spec fn Outcome.is_true_of<K: Owned + Copy>(
+  self,
+  positions: Positions,
+  columns: [Column],
+  left: [Row<K>],
+  right: [Row<K>],
+) -> Bool {
+  opaque
+
+  match self {
+    :duplicates => left.size > 1 or right.size > 1
+    :unmatched(side, row) => left.size + right.size == 1 and identical(on(side, left, right), [row])
+    :paired(pair) =>
+      identical(as_pair(left, right), [pair]) and positions.are_true_of(columns, pair)
+  }
+}
+
+// The differences that it makes, apart from duplicates.
+spec fn Outcome.differences<K: Owned + Copy>(
+  self,
+  positions: Positions,
+  with_tolerated: Bool,
+) -> [Difference<K>] {
+  match self {
+    :duplicates => []
+    :unmatched(side, row) => [:unmatched(side, row)]
+    :paired(pair) => if positions.changed.size > 0 {
+      [:changed(pair, positions.changed, positions.tolerated)]
+    } else if with_tolerated and positions.tolerated.size > 0 {
+      [:tolerated(pair, positions.tolerated)]
+    } else {
+      []
     }
+  }
 }
 
-spec fn as_list<K: Owned>(found: Difference<K>?) -> [Difference<K>] {
-  if found is some(difference) { [difference] } else { [] }
+spec fn Handover.has_seen_outcome<K: Owned + Copy>(
+  self,
+  start: Handover<K>,
+  outcome: Outcome<K>,
+  positions: Positions,
+) -> Bool {
+  if @wanted != :nothing {
+    identical(
+      @handed,
+      start.handed + outcome.differences(positions, @wanted == :differences_and_tolerated),
+    )
+  }
 }
 
-// A key's duplicates are handed over with its left rows and then its right rows, and what the tally
-// has `found` comes last.
+// A key's duplicates are handed over as its rows are read, and any other difference once its
+// outcome is known.
 proof fn handover_describes_new_key<K: Owned + Copy + Ordered>(
   start: Handover<K>,
-  after_left: Handover<K>,
-  after_right: Handover<K>,
+  after_rows: Handover<K>,
   end: Handover<K>,
-  found: Difference<K>?,
+  outcome: Outcome<K>,
+  positions: Positions,
   before: Report<K>,
   after: Report<K>,
   columns: [Column],
@@ -46,8 +91,9 @@ proof fn handover_describes_new_key<K: Owned + Copy + Ordered>(
   new_left: [Row<K>],
   new_right: [Row<K>],
 ) {
-  spec with_tolerated = start.wanted == :faults_and_tolerated
-  spec added = duplicates_among(new_left, new_right) + as_list(found)
+  spec with_tolerated = start.wanted == :differences_and_tolerated
+  spec added =
+    duplicates_among(new_left, new_right) + outcome.differences(positions, with_tolerated)
 
   require all_below(key, left),
     all_below(key, right),
@@ -55,18 +101,16 @@ proof fn handover_describes_new_key<K: Owned + Copy + Ordered>(
     all_have(key, new_right)
   require start.describes(before, columns, left, right),
     after.has_added(before, columns, new_left, new_right)
-  require start.wanted == after_left.wanted == after_right.wanted == end.wanted
-  require after_left.has_seen(start, :left, new_left, []),
-    after_right.has_seen(after_left, :right, new_right, new_left)
-  require identical(end.handed, after_right.handed + as_list(found))
-  require if start.wanted != :nothing {
-    are_made_by(added, columns, new_left, new_right, with_tolerated)
-  }
+  require start.wanted == after_rows.wanted == end.wanted
+  require after_rows.has_seen(start, new_left, new_right)
+  require end.has_seen_outcome(after_rows, outcome, positions)
+  require outcome.is_true_of(positions, columns, new_left, new_right)
 
   claim end.describes(after, columns, left + new_left, right + new_right)
 
   if start.wanted != :nothing {
     prove identical(end.handed, start.handed + added)
+    prove are_made_by(added, columns, new_left, new_right, with_tolerated)
     hands_over_new_key(
       start.handed, added, columns, key, left, right, new_left, new_right, with_tolerated,
     )
@@ -181,27 +225,16 @@ proof fn count_duplicates<K: Owned>(side: Side, rows: [Row<K>]) {
     == if side == :right { rows.size } else { 0 }
 }
 
-// What has been handed over since `start` is what these rows have added to a key's duplicates. On
-// the right, `earlier` is the key's left rows. If there are several, they came before `start`.
+// What has been handed over since `start` is the duplicates among these rows of one key.
 spec fn Handover.has_seen<K: Owned>(
   self,
   start: Handover<K>,
-  side: Side,
-  own: [Row<K>],
-  earlier: [Row<K>],
+  left: [Row<K>],
+  right: [Row<K>],
 ) -> Bool {
   opaque
 
   if @wanted != :nothing {
-    identical(
-      @handed,
-      start.handed
-        + if earlier.size > 1 or own.size > 1 {
-          (if earlier.size == 1 { as_duplicates(:left, earlier) } else { [] })
-            + as_duplicates(side, own)
-        } else {
-          []
-        },
-    )
+    identical(@handed, start.handed + duplicates_among(left, right))
   }
 }

@@ -1,4 +1,4 @@
-// Reads one source of rows a key at a time, and refuses a row that can't be compared.
+// Reads one source a row at a time, and refuses a row that can't be compared.
 
 part of tablediff
 
@@ -37,35 +37,21 @@ WrongWidth<K: Shown + Copy> is Shown {
   }
 }
 
-// The rows of one source that have the same key. Only the first few are kept, since there may be
-// millions.
-pub data Group<K> { count: Size = 0, first_rows: List<Row<K>> = [] }
-
-// A group, and for proofs, all the rows that it stands for.
-type KeyRows<K: Owned> {
-  group: Group<K> = Group {},
-  rows: ProofOnly<List<Row<K>>> = proof_only([]),
-}
-
-spec fn KeyRows.is_sound(self, max_kept: Size) -> Bool {
-  @group.count == @rows.size and identical(@group.first_rows, @rows[..min(@rows.size, max_kept)])
-}
-
 // A position in a source. It reads one row ahead, to find where a key's rows end.
 type Cursor<K: Owned> {
   side: Side,
   column_count: Size,
   rows_read: Size = 0,
-  // The first row that isn't in a group yet, or none if the source has ended.
+  // The first row that hasn't been taken yet, or none if the source has ended.
   head: Row<K>? = none,
   // Every row that the source has returned, and whether it has returned none.
   given: ProofOnly<List<Row<K>>> = proof_only([]),
   has_ended: ProofOnly<Bool> = proof_only(false),
-  // The rows that are in groups.
+  // The rows that have been taken.
   taken: ProofOnly<List<Row<K>>> = proof_only([]),
 }
 
-// The rows so far are fit to compare, and none has been lost on its way into a group.
+// The rows so far are fit to compare, and none has been lost before it was taken.
 spec fn Cursor.is_sound<K: Owned + Ordered>(self) -> Bool {
   @rows_read == @given.size
     and is_ascending(@given)
@@ -115,76 +101,25 @@ spec fn Cursor.stopped_at_width<K: Owned + Ordered>(self, refusal: WrongWidth<K>
     and have_width(@column_count, @given[..@given.size - 1])
 }
 
-// Takes the rows at the cursor that have this key, of which there may be none. Duplicates are
-// handed over as they pass, since few are kept. On the right, `earlier` has the left's rows for
-// this key.
-fn Cursor.take_key<K: Owned + Copy + Ordered, E>(
+// Takes the row at the cursor, if it has this key. `read_after` then has to replace it.
+fn Cursor.take_row<K: Owned + Copy + Ordered>(edit self, key: K) -> Row<K>? {
+  if not (@head is some(head) and head.key == key) { return none }
+
+  row = try @head.take()
+  @taken = proof_only(@taken + [row])
+  row
+}
+
+// Reads the row that follows one with this key.
+fn Cursor.read_after<K: Owned + Copy + Ordered, E>(
   edit self,
   key: K,
-  max_kept: Size,
   next_row: fn(Size) -> Row<K>? fails E,
-  earlier: KeyRows<K>,
-  edit handover: Handover<K>,
-  receive: fn(Difference<K>) fails E,
-) -> KeyRows<K> {
-  proved require @is_sound() and max_kept >= 1
-  proved require if @head is some(head) { key <= head.key }
-  proved require handover.count == handover.handed.size
-  proved require earlier.has_first_row()
-  claim @side == old @side and @column_count == old @column_count
-
-  // It reads on from where it was in its own source.
-  claim before ask_source<K>(side, at, _) {
-    side == old @side and not old @has_ended and is_next_request<K>(side, at - old @rows_read)
+) {
+  @read_head(next_row)
+  if @head is some(next) and next.key < key {
+    fail OutOfOrder { side: @side, row_number: @rows_read, key: next.key, previous_key: key }
   }
-
-  claim is_only_one_asked<K>(@side)
-  claim @has_followed_since(old self)
-  claim if (old self).has_read(next_row) { @has_read(next_row) }
-  claim if succeeds { @has_asked_since(old self) }
-
-  // The result has the rows that have left the cursor, which are all that have the key.
-  claim if succeeds { @is_sound() and result.is_sound(max_kept) }
-  claim if succeeds { identical(@taken, old @taken + result.rows) }
-  claim if succeeds {
-    every row in result.rows { row.key == key and row.cells.size == @column_count }
-  }
-
-  claim if succeeds {
-    (result.rows.size > 0) == (old @head is some(head) and head.key == key)
-  }
-
-  claim if succeeds and @head is some(head) { key < head.key }
-  claim if succeeds and result.rows.size == 0 { identical(@head, old @head) }
-  claim if fails OutOfOrder(refusal) { @stopped_at_disorder(refusal) }
-  claim if fails WrongWidth(refusal) { @stopped_at_width(refusal) }
-
-  // The key's duplicates so far have all been handed over, and nothing else has.
-  spec start = old handover
-  claim before call_receiver<K>(at, _, _) { is_next_difference<K>(at - start.count) }
-  claim before ask_source<K>(_, _, _) { call_receiver<K> never failed }
-  claim if succeeds { handover.has_noted_since(start) and nothing_has_failed<K>() }
-  claim if succeeds { handover.has_seen(start, @side, result.rows, earlier.rows) }
-
-  var own = KeyRows<K> {}
-  while @head is some(head) and head.key == key {
-    invariant @has_asked_since(old self)
-    invariant @is_sound() and own.is_sound(max_kept) and @column_count == old @column_count
-
-    row = @head.take() else panic("the loop has just seen this row")
-    handover.see_row(@side, row, own, earlier, receive)
-    @taken = proof_only(@taken + [row])
-    own.rows = proof_only(own.rows + [row])
-    own.group.count += 1
-    if own.group.first_rows.size < max_kept { own.group.first_rows.push(row) }
-
-    @read_head(next_row)
-    if @head is some(next) and next.key < key {
-      fail OutOfOrder { side: @side, row_number: @rows_read, key: next.key, previous_key: key }
-    }
-  }
-
-  own
 }
 
 fn Cursor.read_head<K: Owned + Copy, E>(edit self, next_row: fn(Size) -> Row<K>? fails E) {

@@ -16,8 +16,9 @@ fn take_from(
   max_kept: Size,
   edit rows: Deque<Row<Int>>,
 ) -> Group<Int> {
-  var handover = Handover<Int> { wanted: :nothing }
-  cursor.take_key(key, max_kept, _ => rows.pop_front(), KeyRows {}, edit handover, _ => {}).group
+  var own = KeyRows<Int> { max_kept }, handover = Handover<Int> { wanted: :nothing }
+  gather(key, edit own, edit cursor, _ => rows.pop_front(), edit handover, _ => {})
+  if cursor.side == :left { own.left } else { own.right }
 }
 
 test "a group counts all of a key's rows, and keeps the first few" {

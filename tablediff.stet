@@ -9,6 +9,7 @@ part combinations
 part counting_lemmas
 part difference
 part example_lemmas
+part key_rows
 part meaning
 part printing
 part reading
@@ -161,7 +162,7 @@ pub fn compare_with_receiver<K: Ordered + Key + Copy + Owned, E>(
   var left = Cursor<K> { side: :left, column_count: columns.size }
   var right = Cursor<K> { side: :right, column_count: columns.size }
   var handover = Handover<K> {
-    wanted: if with_tolerated { :faults_and_tolerated } else { :faults },
+    wanted: if with_tolerated { :differences_and_tolerated } else { :differences },
   }
 
   walk(
@@ -209,7 +210,7 @@ pub fn compare_lists_with_receiver<K: Ordered + Key + Copy + Owned, E>(
   var left_cursor = Cursor<K> { side: :left, column_count: columns.size }
   var right_cursor = Cursor<K> { side: :right, column_count: columns.size }
   var handover = Handover<K> {
-    wanted: if with_tolerated { :faults_and_tolerated } else { :faults },
+    wanted: if with_tolerated { :differences_and_tolerated } else { :differences },
   }
 
   walk(
@@ -284,10 +285,7 @@ fn walk<K: Ordered + Copy + Owned, E>(
       and (left.stopped_at_width(refusal) or right.stopped_at_width(refusal))
   }
 
-  var tally = Tally<K>.new(columns, options)
-  max_kept = max(options.max_examples, 1)  // Pairing needs a row, even if examples don't.
-  no_rows = KeyRows<K> {}
-
+  var tally = Tally<K>.new(columns, options), rows = KeyRows<K>.new(options)
   left.read_head(next_left)
   right.read_head(next_right)
   while lowest_key(left.head, right.head) is some(key) {
@@ -302,19 +300,20 @@ fn walk<K: Ordered + Copy + Owned, E>(
 
     spec before = (tally, left.taken, right.taken)
     spec start = handover
-    on_left = left.take_key(key, max_kept, next_left, no_rows, edit handover, receive)
-    spec after_left = handover
-    on_right = right.take_key(key, max_kept, next_right, on_left, edit handover, receive)
+    rows.clear()
+    gather(key, edit rows, edit left, next_left, edit handover, receive)
+    gather(key, edit rows, edit right, next_right, edit handover, receive)
 
-    spec after_right = handover
-    spec added = (on_left.rows, on_right.rows)
+    spec after_rows = handover
+    spec added = rows
     spec new_key = key
-    found = tally.add(key, on_left, on_right, handover.wanted)
-    proof tallies_new_key(before.0, tally, new_key, before.1, before.2, added.0, added.1)
-    if found is some(difference) { handover.send(difference, receive) }
+    outcome = tally.add(key, edit rows)
+    proof tallies_new_key(before.0, tally, new_key, before.1, before.2, added.lefts, added.rights)
+    spec seen = outcome
+    handover.see_key(outcome, tally.positions, receive)
     proof handover_describes_new_key(
-      start, after_left, after_right, handover, found, before.0.report, tally.report, columns,
-      new_key, before.1, before.2, added.0, added.1,
+      start, after_rows, handover, seen, tally.positions, before.0.report, tally.report, columns,
+      new_key, before.1, before.2, added.lefts, added.rights,
     )
   }
 
@@ -338,6 +337,79 @@ fn walk<K: Ordered + Copy + Owned, E>(
   }
 
   report
+}
+
+// Moves the cursor's rows that have the key into `rows`. There may be none. The left's have to be
+// gathered before the right's.
+fn gather<K: Owned + Copy + Ordered, E>(
+  key: K,
+  edit rows: KeyRows<K>,
+  edit cursor: Cursor<K>,
+  next_row: fn(Size) -> Row<K>? fails E,
+  edit handover: Handover<K>,
+  receive: fn(Difference<K>) fails E,
+) {
+  spec side = (old cursor).side
+  proved require cursor.is_sound() and rows.is_sound()
+  proved require rows.rights.size == 0 and if cursor.side == :left { rows.lefts.size == 0 }
+  proved require if cursor.head is some(head) { key <= head.key }
+  proved require handover.count == handover.handed.size
+  claim cursor.side == side and cursor.column_count == (old cursor).column_count
+
+  // It reads on from where it was in its own source.
+  claim before ask_source<K>(asked, at, _) {
+    asked == side
+      and not (old cursor).has_ended
+      and is_next_request<K>(asked, at - (old cursor).rows_read)
+  }
+
+  claim is_only_one_asked<K>(side)
+  claim cursor.has_followed_since(old cursor)
+  claim if (old cursor).has_read(next_row) { cursor.has_read(next_row) }
+  claim if succeeds { cursor.has_asked_since(old cursor) }
+
+  // The rows that have left the cursor, which are all that have the key, are on its side of `rows`.
+  claim if succeeds { cursor.is_sound() and rows.is_sound() }
+  claim rows.max_kept == (old rows).max_kept
+  claim if side == :left { rows.rights.size == 0 } else { identical(rows.lefts, (old rows).lefts) }
+  claim if succeeds {
+    identical(cursor.taken, (old cursor).taken + rows.all_on(side))
+  }
+
+  claim if succeeds {
+    all_have(key, rows.all_on(side)) and have_width(cursor.column_count, rows.all_on(side))
+  }
+
+  claim if succeeds {
+    (rows.all_on(side).size > 0) == ((old cursor).head is some(head) and head.key == key)
+  }
+
+  claim if succeeds and cursor.head is some(head) { key < head.key }
+  claim if succeeds and rows.all_on(side).size == 0 { identical(cursor.head, (old cursor).head) }
+  claim if fails OutOfOrder(refusal) { cursor.stopped_at_disorder(refusal) }
+  claim if fails WrongWidth(refusal) { cursor.stopped_at_width(refusal) }
+
+  // The key's duplicates so far have all been handed over, and nothing else has.
+  claim before call_receiver<K>(at, _, _) { is_next_difference<K>(at - (old handover).count) }
+  claim before ask_source<K>(_, _, _) { call_receiver<K> never failed }
+  claim if succeeds {
+    handover.has_noted_since(old handover) and nothing_has_failed<K>()
+  }
+
+  claim every start: Handover<K> {
+    if succeeds and (old handover).has_seen(start, (old rows).lefts, (old rows).rights) {
+      handover.has_seen(start, rows.lefts, rows.rights)
+    }
+  }
+
+  while cursor.take_row(key) is some(row) {
+    invariant cursor.has_asked_since(old cursor)
+    invariant cursor.is_sound() and rows.is_sound()
+
+    handover.see_row(cursor.side, row, rows, receive)
+    rows.add(cursor.side, row)
+    cursor.read_after(key, next_row)
+  }
 }
 
 fn lowest_key<K: Ordered + Copy + Owned>(left: Row<K>?, right: Row<K>?) -> K? {

@@ -10,7 +10,16 @@ type Tally<K: Owned> {
   combinations: CombinationTally<K>,
   left_runs: RunTally<K>,
   right_runs: RunTally<K>,
+  // The latest pair's. Its lists are reused, so that comparing a pair allocates none.
+  positions: Positions = Positions {},
 }
+
+// Where a pair's cells aren't identical, in ascending order.
+type Positions { changed: List<Size> = [], tolerated: List<Size> = [] }
+
+// What the rows of one key turned out to be. For a pair, the tally's `positions` say how it
+// differs.
+type Outcome<K: Owned> = duplicates | unmatched(side: Side, row: Row<K>) | paired(Pair<K>)
 
 fn Tally.new<K: Owned + Copy + Ordered>(columns: [Column], options: Options) -> Tally<K> {
   claim result.describes(columns, [], [], options)
@@ -43,70 +52,65 @@ fn Tally.new<K: Owned + Copy + Ordered>(columns: [Column], options: Options) -> 
   }
 }
 
-// Counts all the rows that the two sources have for one key. Returns the difference that they make,
-// if it's wanted, unless they're duplicates, which were handed over as they were read.
+// Counts all the rows that the two sources have for one key, and may take them out of `rows`.
 fn Tally.add<K: Owned + Copy + Ordered>(
   edit self,
   take key: K,
-  take on_left: KeyRows<K>,
-  take on_right: KeyRows<K>,
-  wanted: Wanted,
-) -> Difference<K>? {
-  spec max_kept = max((old @options).max_examples, 1)
-  proved require on_left.is_sound(max_kept) and on_right.is_sound(max_kept)
-  proved require on_left.rows.size + on_right.rows.size > 0
-  proved require all_have(key, on_left.rows) and all_have(key, on_right.rows)
+  edit rows: KeyRows<K>,
+) -> Outcome<K> {
+  spec lefts = (old rows).lefts
+  spec rights = (old rows).rights
+  proved require rows.is_sound() and rows.max_kept == max(@options.max_examples, 1)
+  proved require rows.lefts.size + rows.rights.size > 0
+  proved require all_have(key, rows.lefts) and all_have(key, rows.rights)
   proved require @report.columns.size == @columns.size and @combinations.is_sound()
-  claim @has_added(old self, old key, (old on_left).rows, (old on_right).rows)
-  spec lefts = (old on_left).rows
-  spec rights = (old on_right).rows
-  claim if wanted != :nothing {
-    are_made_by(
-      duplicates_among(lefts, rights) + as_list(result),
-      @columns,
-      lefts,
-      rights,
-      wanted == :faults_and_tolerated,
-    )
-  }
+  claim @has_added(old self, old key, lefts, rights)
+  claim result.is_true_of(@positions, @columns, lefts, rights)
+  claim rows.max_kept == (old rows).max_kept
 
-  left = take on_left.group
-  right = take on_right.group
-  @report.left.rows += left.count
-  @report.right.rows += right.count
+  @report.left.rows += rows.left.count
+  @report.right.rows += rows.right.count
 
-  if left.count > 1 or right.count > 1 {
-    @report.left.duplicate += left.count
-    @report.right.duplicate += right.count
+  if rows.are_duplicates() {
+    @report.left.duplicate += rows.left.count
+    @report.right.duplicate += rows.right.count
     @report.duplicate_key_count += 1
-    if left.count > 0 { @left_runs.end_run() }
-    if right.count > 0 { @right_runs.end_run() }
-    offer(edit @report.duplicate_examples, Duplicate { key, left, right }, @options)
-    none
-  } else if right.count == 0 {
+    if rows.left.count > 0 { @left_runs.end_run() }
+    if rows.right.count > 0 { @right_runs.end_run() }
+
+    // `offer` would need a copy of the rows even when there's no room for it.
+    if @report.duplicate_examples.size < @options.max_examples {
+      @report.duplicate_examples.push(Duplicate { key, left: rows.left, right: rows.right })
+    }
+
+    :duplicates
+  } else if rows.right.count == 0 {
+    row = rows.left.take_only_row()
     @report.left.unmatched += 1
     @left_runs.add_unmatched(key)
-    offer(edit @report.unmatched_left_examples, left.first_rows[0], @options)
-    if wanted == :nothing { none } else { :unmatched(:left, left.first_rows[0]) }
-  } else if left.count == 0 {
+    offer(edit @report.unmatched_left_examples, row, @options)
+    :unmatched(:left, row)
+  } else if rows.left.count == 0 {
+    row = rows.right.take_only_row()
     @report.right.unmatched += 1
     @right_runs.add_unmatched(key)
-    offer(edit @report.unmatched_right_examples, right.first_rows[0], @options)
-    if wanted == :nothing { none } else { :unmatched(:right, right.first_rows[0]) }
+    offer(edit @report.unmatched_right_examples, row, @options)
+    :unmatched(:right, row)
   } else {
     @left_runs.end_run()
     @right_runs.end_run()
-    pair = Frozen.of(PairedRows { key, left: only_cells(left), right: only_cells(right) })
-    @add_pair(pair, wanted)
+    pair = Frozen.of(PairedRows {
+      key,
+      left: rows.left.take_only_row().cells,
+      right: rows.right.take_only_row().cells,
+    })
+
+    @add_pair(pair)
+    :paired(pair)
   }
 }
 
-// It's inline so that a comparison with no receiver doesn't pay for returning a difference.
-inline fn Tally.add_pair<K: Owned + Copy>(
-  edit self,
-  pair: Pair<K>,
-  wanted: Wanted,
-) -> Difference<K>? {
+fn Tally.add_pair<K: Owned + Copy>(edit self, pair: Pair<K>) {
   proved require @report.columns.size == @columns.size and @combinations.is_sound()
   spec is_changed = differs(old @columns, pair.left, pair.right)
   claim identical(@columns, old @columns) and @report.columns.size == @columns.size
@@ -121,21 +125,16 @@ inline fn Tally.add_pair<K: Owned + Copy>(
   claim @combinations.is_sound()
   claim identical(@combinations.changes, old @combinations.changes + changes_in(@columns, [pair]))
   claim have_added(@report.columns, old @report.columns, @columns, [pair], @options)
-  claim if wanted != :nothing {
-    are_made_by_pair(as_list(result), @columns, pair, wanted == :faults_and_tolerated)
-  }
+  claim @positions.are_true_of(@columns, pair)
 
-  (changed, tolerated) = compare_cells(@columns, pair, edit @report.columns, @options, wanted)
-  if changed.is_empty() {
+  compare_cells(@columns, pair, edit @report.columns, edit @positions, @options)
+  if @positions.changed.is_empty() {
     @report.left.equal += 1
     @report.right.equal += 1
-    is_wanted = wanted == :faults_and_tolerated and not tolerated.is_empty()
-    if is_wanted { :tolerated(pair, tolerated) } else { none }
   } else {
     @report.left.changed += 1
     @report.right.changed += 1
-    @combinations.add(changed, pair)
-    if wanted == :nothing { none } else { :changed(pair, changed, tolerated) }
+    @combinations.add(@positions.changed, pair)
   }
 }
 
@@ -147,30 +146,25 @@ spec fn Counts.has_one_more_pair(self, before: Counts, is_changed: Bool) -> Bool
     and @duplicate == before.duplicate
 }
 
-// Adds a pair to each column's summary. Returns the positions of the columns that changed, and, if
-// differences are wanted, of those that were tolerated.
+// Adds a pair to each column's summary, and sets `positions` to the pair's.
 fn compare_cells<K: Owned + Copy>(
   columns: [Column],
   pair: Pair<K>,
   edit summaries: [ColumnSummary<K>],
+  edit positions: Positions,
   options: Options,
-  wanted: Wanted,
-) -> (List<Size>, List<Size>) {
+) {
   proved require summaries.size == columns.size
-  claim result.0 == positions_changed(columns.size, columns, pair)
-  claim if wanted != :nothing { result.1 == positions_tolerated(columns.size, columns, pair) }
-  claim result.0.is_empty() == not differs(columns, pair.left, pair.right)
+  claim positions.are_true_of(columns, pair)
   claim every at in 0..columns.size {
     summaries[at].has_added((old summaries)[at], at, columns, pair, options)
   }
 
-  var changed_positions = List<Size>(), tolerated_positions = List<Size>()
+  positions.changed.clear()
+  positions.tolerated.clear()
   for at, column in columns {
-    invariant changed_positions == positions_changed(at, columns, pair)
-    invariant if wanted != :nothing {
-      tolerated_positions == positions_tolerated(at, columns, pair)
-    }
-
+    invariant positions.changed == positions_changed(at, columns, pair)
+    invariant positions.tolerated == positions_tolerated(at, columns, pair)
     invariant every done in 0..at {
       summaries[done].has_added((old summaries)[done], done, columns, pair, options)
     }
@@ -184,15 +178,13 @@ fn compare_cells<K: Owned + Copy>(
     edit summary = summaries[at]
     if column.matches(pair.left[at], pair.right[at]) {
       summary.tolerated += 1
-      if wanted != :nothing { tolerated_positions.push(at) }
+      positions.tolerated.push(at)
     } else {
       summary.changed += 1
       offer(edit summary.examples, pair, options)
-      changed_positions.push(at)
+      positions.changed.push(at)
     }
   }
-
-  (changed_positions, tolerated_positions)
 }
 
 fn Tally.finish<K: Owned + Copy + Ordered>(take self) -> Report<K> {
@@ -204,13 +196,6 @@ fn Tally.finish<K: Owned + Copy + Ordered>(take self) -> Report<K> {
   (report.left_runs, report.left_run_count) = @left_runs.finish()
   (report.right_runs, report.right_run_count) = @right_runs.finish()
   report
-}
-
-fn only_cells<K: Owned>(take group: Group<K>) -> List<Cell> {
-  require group.count == 1
-
-  var rows = take group.first_rows
-  rows.remove(0).cells
 }
 
 fn offer<T: Owned + Copy>(edit examples: List<T>, example: T, options: Options) {
