@@ -3,27 +3,33 @@
 part of tablediff
 
 // What's true of a tally between one key and the next.
-spec fn Tally.describes<K: Owned + Copy + Ordered>(
-  self,
-  columns: [Column],
-  left: [Row<K>],
-  right: [Row<K>],
-  options: Options,
-) -> Bool {
-  pairs = all_pairs(left, right)
-  identical(@columns, columns)
-    and @report.columns.size == columns.size
-    and @options == options
-    and @report.describes(columns, left, right)
-    and summarize_columns(@report.columns, columns, pairs, options)
-    and @report.shows_unmatched(left, right, options)
-    and show_duplicates(@report.duplicate_examples, left, right, options)
-    and @report.counts_duplicate_keys(left, right, options)
-    and @left_runs.describes(marks_of(left, left, right), options)
-    and @right_runs.describes(marks_of(right, left, right), options)
-    and @combinations.options == options
+spec fn Tally.is_sound<K: Owned + Copy + Ordered>(self) -> Bool {
+  pairs = all_pairs(@lefts, @rights)
+  @report.columns.size == @columns.size
+    and @report.describes(@columns, @lefts, @rights)
+    and summarize_columns(@report.columns, @columns, pairs, @options)
+    and @report.shows_unmatched(@lefts, @rights, @options)
+    and show_duplicates(@report.duplicate_examples, @lefts, @rights, @options)
+    and @report.counts_duplicate_keys(@lefts, @rights, @options)
+    and @left_runs.describes(marks_of(@lefts, @lefts, @rights), @options)
+    and @right_runs.describes(marks_of(@rights, @lefts, @rights), @options)
+    and @combinations.options == @options
     and @combinations.is_sound()
-    and identical(@combinations.changes, changes_in(columns, pairs))
+    and identical(@combinations.changes, changes_in(@columns, pairs))
+}
+
+// These are the rows of the next key, and are fit to compare.
+spec fn Tally.can_add<K: Owned + Copy + Ordered>(self, key: K, rows: KeyRows<K>) -> Bool {
+  @is_sound()
+    and rows.is_sound()
+    and rows.max_kept == max(@options.max_examples, 1)
+    and rows.lefts.size + rows.rights.size > 0
+    and all_below(key, @lefts)
+    and all_below(key, @rights)
+    and all_have(key, rows.lefts)
+    and all_have(key, rows.rights)
+    and have_width(@columns.size, rows.lefts)
+    and have_width(@columns.size, rows.rights)
 }
 
 // How a tally grows with the rows of one key.
@@ -36,6 +42,8 @@ spec fn Tally.has_added<K: Owned + Copy + Ordered>(
 ) -> Bool {
   pairs = as_pair(left, right)
   identical(@columns, before.columns)
+    and identical(@lefts, before.lefts + left)
+    and identical(@rights, before.rights + right)
     and @report.columns.size == @columns.size
     and @options == before.options
     and @report.has_added(before.report, @columns, left, right)
@@ -56,21 +64,20 @@ proof fn tallies_new_key<K: Owned + Copy + Ordered>(
   before: Tally<K>,
   after: Tally<K>,
   key: K,
-  left: [Row<K>],
-  right: [Row<K>],
   new_left: [Row<K>],
   new_right: [Row<K>],
 ) {
   spec columns = before.columns
   spec options = before.options
+  spec left = before.lefts
+  spec right = before.rights
 
-  require before.describes(columns, left, right, options),
-    after.has_added(before, key, new_left, new_right)
+  require before.is_sound(), after.has_added(before, key, new_left, new_right)
   require all_below(key, left), all_below(key, right), new_left.size + new_right.size > 0
   require every row in new_left { row.key == key and row.cells.size == columns.size }
   require every row in new_right { row.key == key and row.cells.size == columns.size }
 
-  claim after.describes(columns, left + new_left, right + new_right, options)
+  claim after.is_sound()
 
   describes_new_key(before.report, after.report, columns, key, left, right, new_left, new_right)
   pairs_with_new_key(key, left, right, new_left, new_right)

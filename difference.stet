@@ -28,11 +28,17 @@ pub fn Difference.key<K: Owned + Copy>(self) -> K {
 // With no receiver, nothing is wanted.
 type Wanted = nothing | differences | differences_and_tolerated
 
+fn wanted_by_receiver(with_tolerated: Bool) -> Wanted {
+  if with_tolerated { :differences_and_tolerated } else { :differences }
+}
+
 type Handover<K: Owned> {
   wanted: Wanted,
   // How many differences the receiver has taken, and for proofs, what they were.
   count: Size = 0,
   handed: ProofOnly<List<Difference<K>>> = proof_only([]),
+  // Those that it had taken before the latest key's rows were read.
+  settled: ProofOnly<List<Difference<K>>> = proof_only([]),
 }
 
 // Hands over the rows that `row` shows to be duplicates, if any. It's about to join `rows`.
@@ -44,18 +50,13 @@ fn Handover.see_row<K: Owned + Copy + Ordered, E>(
   receive: fn(Difference<K>) fails E,
 ) {
   proved require @count == @handed.size and rows.is_sound()
+  proved require @has_seen(rows.lefts, rows.rights)
   proved require if side == :left { rows.rights.size == 0 }
   claim before call_receiver<K>(at, _, _) { is_next_difference<K>(at - old @count) }
   claim if succeeds { @has_noted_since(old self) and nothing_has_failed<K>() }
-  claim every start: Handover<K> {
-    if succeeds and (old self).has_seen(start, rows.lefts, rows.rights) {
-      if side == :left {
-        @has_seen(start, rows.lefts + [row], rows.rights)
-      } else {
-        @has_seen(start, rows.lefts, rows.rights + [row])
-      }
-    }
-  }
+  claim identical(@settled, old @settled)
+  claim if succeeds and side == :left { @has_seen(rows.lefts + [row], rows.rights) }
+  claim if succeeds and side == :right { @has_seen(rows.lefts, rows.rights + [row]) }
 
   if @wanted == :nothing { return }
 
@@ -80,7 +81,9 @@ fn Handover.see_key<K: Owned + Copy, E>(
   proved require @count == @handed.size
   claim before call_receiver<K>(at, _, _) { is_next_difference<K>(at - old @count) }
   claim if succeeds { @has_noted_since(old self) and nothing_has_failed<K>() }
-  claim if succeeds { @has_seen_outcome(old self, old outcome, positions) }
+  claim if succeeds {
+    @has_seen_outcome(old self, old outcome, positions) and @has_seen([], [])
+  }
 
   if @wanted == :nothing { return }
 
@@ -93,6 +96,8 @@ fn Handover.see_key<K: Owned + Copy, E>(
       @send(:tolerated(pair, positions.tolerated), receive)
     }
   }
+
+  @settled = proof_only(@handed)
 }
 
 fn Handover.send<K: Owned + Copy, E>(
@@ -104,6 +109,7 @@ fn Handover.send<K: Owned + Copy, E>(
   claim before call_receiver<K>(at, _, _) { is_next_difference<K>(at - old @count) }
   claim if succeeds { @has_noted_since(old self) and nothing_has_failed<K>() }
   claim if succeeds { identical(@handed, old @handed + [difference]) }
+  claim identical(@settled, old @settled)
 
   call_receiver(@count, difference, receive)
   @count += 1

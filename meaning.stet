@@ -39,7 +39,7 @@ spec fn Report.is_true_of<K: Owned + Copy + Ordered>(
     and @combination_count == number_of_combinations(changes)
 }
 
-// All that `compare_lists` claims of a report.
+// All that each of the four comparisons claims of its report.
 spec fn Report.is_sound_for<K: Owned + Copy + Ordered>(
   self,
   columns: [Column],
@@ -52,6 +52,8 @@ spec fn Report.is_sound_for<K: Owned + Copy + Ordered>(
     and have_width(columns.size, left)
     and have_width(columns.size, right)
     and @is_true_of(columns, left, right, options)
+    // The harm that must never happen: being told that all is well when it isn't, being sent after
+    // a change that isn't there, or being given a range of keys that isn't safe to load again.
     and (if @is_intact() { is_faithful_copy(columns, left, right) })
     and @shows_real_changes(left, right)
     and @shows_safe_ranges(left, right)

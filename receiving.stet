@@ -112,6 +112,21 @@ spec fn Report.is_sum_of<K: Owned>(self, handed: [Difference<K>]) -> Bool {
 // The rest ask about calls of `call_receiver`, and see the ones that were made by the function
 // whose claim it is.
 
+// The receiver has been handed all the differences of these sources, and they add up to the report.
+spec fn Report.was_handed_over<K: Owned + Copy + Ordered>(
+  self,
+  columns: [Column],
+  left: [Row<K>],
+  right: [Row<K>],
+  with_tolerated: Bool,
+) -> Bool {
+  every handed: List<Difference<K>> {
+    if was_handed(handed) {
+      are_all_differences(handed, columns, left, right, with_tolerated) and @is_sum_of(handed)
+    }
+  }
+}
+
 // The receiver has been handed these differences, in this order, and no others.
 spec fn was_handed<K: Owned>(handed: [Difference<K>]) -> Bool {
   handed.size == call_receiver<K>.calls.size and receiver_agrees(handed)

@@ -2,7 +2,7 @@
 
 part of tablediff
 
-// What's true of a handover between one key and the next.
+// What's true of the differences that were handed over for the keys that are finished.
 spec fn Handover.describes<K: Owned + Copy + Ordered>(
   self,
   report: Report<K>,
@@ -13,8 +13,8 @@ spec fn Handover.describes<K: Owned + Copy + Ordered>(
   opaque
 
   if @wanted != :nothing {
-    are_all_differences(@handed, columns, left, right, @wanted == :differences_and_tolerated)
-      and report.is_sum_of(@handed)
+    are_all_differences(@settled, columns, left, right, @wanted == :differences_and_tolerated)
+      and report.is_sum_of(@settled)
   }
 }
 
@@ -74,47 +74,62 @@ spec fn Handover.has_seen_outcome<K: Owned + Copy>(
   }
 }
 
-// A key's duplicates are handed over as its rows are read, and any other difference once its
-// outcome is known.
-proof fn handover_describes_new_key<K: Owned + Copy + Ordered>(
-  start: Handover<K>,
-  after_rows: Handover<K>,
-  end: Handover<K>,
-  outcome: Outcome<K>,
-  positions: Positions,
-  before: Report<K>,
-  after: Report<K>,
+// What has been handed over for one key is the differences that its rows make.
+spec fn Handover.has_settled<K: Owned + Copy>(
+  self,
+  before: Handover<K>,
   columns: [Column],
-  key: K,
   left: [Row<K>],
   right: [Row<K>],
+) -> Bool {
+  @wanted == before.wanted
+    and if @wanted != :nothing {
+      before.settled.size <= @settled.size
+        and identical(@settled[..before.settled.size], before.settled)
+        and are_made_by(
+          @settled[before.settled.size..],
+          columns,
+          left,
+          right,
+          @wanted == :differences_and_tolerated,
+        )
+    }
+}
+
+proof fn handover_describes_new_key<K: Owned + Copy + Ordered>(
+  before: Handover<K>,
+  after: Handover<K>,
+  tally_before: Tally<K>,
+  tally_after: Tally<K>,
+  key: K,
   new_left: [Row<K>],
   new_right: [Row<K>],
 ) {
-  spec with_tolerated = start.wanted == :differences_and_tolerated
-  spec added =
-    duplicates_among(new_left, new_right) + outcome.differences(positions, with_tolerated)
+  spec columns = tally_before.columns
+  spec left = tally_before.lefts
+  spec right = tally_before.rights
 
   require all_below(key, left),
     all_below(key, right),
     all_have(key, new_left),
     all_have(key, new_right)
-  require start.describes(before, columns, left, right),
-    after.has_added(before, columns, new_left, new_right)
-  require start.wanted == after_rows.wanted == end.wanted
-  require after_rows.has_seen(start, new_left, new_right)
-  require end.has_seen_outcome(after_rows, outcome, positions)
-  require outcome.is_true_of(positions, columns, new_left, new_right)
+  require before.describes(tally_before.report, columns, left, right),
+    tally_after.report.has_added(tally_before.report, columns, new_left, new_right),
+    after.has_settled(before, columns, new_left, new_right)
 
-  claim end.describes(after, columns, left + new_left, right + new_right)
+  claim after.describes(tally_after.report, columns, left + new_left, right + new_right)
 
-  if start.wanted != :nothing {
-    prove identical(end.handed, start.handed + added)
-    prove are_made_by(added, columns, new_left, new_right, with_tolerated)
+  if before.wanted != :nothing {
+    with_tolerated = before.wanted == :differences_and_tolerated
+    added = after.settled[before.settled.size..]
+    prove identical(after.settled, before.settled + added)
     hands_over_new_key(
-      start.handed, added, columns, key, left, right, new_left, new_right, with_tolerated,
+      before.settled, added, columns, key, left, right, new_left, new_right, with_tolerated,
     )
-    sums_new_key(before, after, start.handed, added, columns, new_left, new_right, with_tolerated)
+    sums_new_key(
+      tally_before.report, tally_after.report, before.settled, added, columns, new_left, new_right,
+      with_tolerated,
+    )
   }
 }
 
@@ -225,16 +240,7 @@ proof fn count_duplicates<K: Owned>(side: Side, rows: [Row<K>]) {
     == if side == :right { rows.size } else { 0 }
 }
 
-// What has been handed over since `start` is the duplicates among these rows of one key.
-spec fn Handover.has_seen<K: Owned>(
-  self,
-  start: Handover<K>,
-  left: [Row<K>],
-  right: [Row<K>],
-) -> Bool {
-  opaque
-
-  if @wanted != :nothing {
-    identical(@handed, start.handed + duplicates_among(left, right))
-  }
+// What has been handed over for the latest key is the duplicates among these rows.
+spec fn Handover.has_seen<K: Owned>(self, left: [Row<K>], right: [Row<K>]) -> Bool {
+  if @wanted != :nothing { identical(@handed, @settled + duplicates_among(left, right)) }
 }

@@ -12,6 +12,9 @@ type Tally<K: Owned> {
   right_runs: RunTally<K>,
   // The latest pair's. Its lists are reused, so that comparing a pair allocates none.
   positions: Positions = Positions {},
+  // For proofs, all the rows that have been counted.
+  lefts: ProofOnly<List<Row<K>>> = proof_only([]),
+  rights: ProofOnly<List<Row<K>>> = proof_only([]),
 }
 
 // Where a pair's cells aren't identical, in ascending order.
@@ -22,7 +25,7 @@ type Positions { changed: List<Size> = [], tolerated: List<Size> = [] }
 type Outcome<K: Owned> = duplicates | unmatched(side: Side, row: Row<K>) | paired(Pair<K>)
 
 fn Tally.new<K: Owned + Copy + Ordered>(columns: [Column], options: Options) -> Tally<K> {
-  claim result.describes(columns, [], [], options)
+  claim result.is_sound()
 
   report = Report<K> {
     left: Counts {},
@@ -60,14 +63,13 @@ fn Tally.add<K: Owned + Copy + Ordered>(
 ) -> Outcome<K> {
   spec lefts = (old rows).lefts
   spec rights = (old rows).rights
-  proved require rows.is_sound() and rows.max_kept == max(@options.max_examples, 1)
-  proved require rows.lefts.size + rows.rights.size > 0
-  proved require all_have(key, rows.lefts) and all_have(key, rows.rights)
-  proved require @report.columns.size == @columns.size and @combinations.is_sound()
+  proved require @can_add(key, rows)
   claim @has_added(old self, old key, lefts, rights)
   claim result.is_true_of(@positions, @columns, lefts, rights)
   claim rows.max_kept == (old rows).max_kept
 
+  @lefts = proof_only(@lefts + rows.lefts)
+  @rights = proof_only(@rights + rows.rights)
   @report.left.rows += rows.left.count
   @report.right.rows += rows.right.count
 
@@ -188,7 +190,26 @@ fn compare_cells<K: Owned + Copy>(
 }
 
 fn Tally.finish<K: Owned + Copy + Ordered>(take self) -> Report<K> {
-  proved require @combinations.is_sound()
+  spec last = old self
+  proved require @is_sound()
+  claim result.left == last.report.left and result.right == last.report.right
+  claim if result.is_intact() { is_faithful_copy(last.columns, last.lefts, last.rights) }
+  claim result.is_true_of(last.columns, last.lefts, last.rights, last.options) by {
+    lists_longest_runs(
+      last.left_runs,
+      result.left_runs,
+      result.left_run_count,
+      marks_of(last.lefts, last.lefts, last.rights),
+      last.options,
+    )
+    lists_longest_runs(
+      last.right_runs,
+      result.right_runs,
+      result.right_run_count,
+      marks_of(last.rights, last.lefts, last.rights),
+      last.options,
+    )
+  }
 
   var report = take @report
   report.combination_count = @combinations.counts.size
