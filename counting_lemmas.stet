@@ -24,10 +24,7 @@ spec fn Tally.can_add<K: Owned + Copy + Ordered>(self, key: K, rows: KeyRows<K>)
     and rows.is_sound()
     and rows.max_kept == max(@options.max_examples, 1)
     and rows.lefts.size + rows.rights.size > 0
-    and all_below(key, @lefts)
-    and all_below(key, @rights)
-    and all_have(key, rows.lefts)
-    and all_have(key, rows.rights)
+    and is_new_key(key, @lefts, @rights, rows.lefts, rows.rights)
     and have_width(@columns.size, rows.lefts)
     and have_width(@columns.size, rows.rights)
 }
@@ -73,9 +70,8 @@ proof fn tallies_new_key<K: Owned + Copy + Ordered>(
   spec right = before.rights
 
   require before.is_sound(), after.has_added(before, key, new_left, new_right)
-  require all_below(key, left), all_below(key, right), new_left.size + new_right.size > 0
-  require every row in new_left { row.key == key and row.cells.size == columns.size }
-  require every row in new_right { row.key == key and row.cells.size == columns.size }
+  require is_new_key(key, left, right, new_left, new_right), new_left.size + new_right.size > 0
+  require have_width(columns.size, new_left), have_width(columns.size, new_right)
 
   claim after.is_sound()
 
@@ -157,11 +153,8 @@ proof fn describes_new_key<K: Owned + Ordered>(
 ) {
   require before.describes(columns, left, right),
     after.has_added(before, columns, new_left, new_right)
-  require every row in left { row.key < key }
-  require every row in right { row.key < key }
-  require every row in new_left { row.key == key and row.cells.size == columns.size }
-  require every row in new_right { row.key == key and row.cells.size == columns.size }
-  require new_left.size + new_right.size > 0
+  require is_new_key(key, left, right, new_left, new_right), new_left.size + new_right.size > 0
+  require have_width(columns.size, new_left), have_width(columns.size, new_right)
 
   spec all_left = left + new_left
   spec all_right = right + new_right
@@ -198,10 +191,7 @@ proof fn count_with_new_key<K: Owned + Ordered>(
   new_left: [Row<K>],
   new_right: [Row<K>],
 ) {
-  require none_has(key, left),
-    none_has(key, right),
-    all_have(key, new_left),
-    all_have(key, new_right)
+  require is_new_key(key, left, right, new_left, new_right)
 
   spec all_left = left + new_left
   spec all_right = right + new_right
@@ -217,42 +207,12 @@ proof fn count_with_new_key<K: Owned + Ordered>(
   added = on(side, new_left, new_right)
   prove identical(on(side, all_left, all_right), earlier + added)
 
-  // Each earlier key has the same rows as before, in both sources.
-  prove every row in earlier {
-    identical(rows_with(row.key, all_left), rows_with(row.key, left))
-      and identical(rows_with(row.key, all_right), rows_with(row.key, right))
-  } by {
-    rows_with_new_key(row.key, key, left, new_left)
-    rows_with_new_key(row.key, key, right, new_right)  // The same goes for the right.
-  }
-
+  earlier_rows_are_found_alike(earlier, key, left, right, new_left, new_right)
   count_is_unchanged(earlier, finding, columns, left, right, all_left, all_right)
 
   // The new key has just the new rows.
-  rows_with_new_key(key, key, left, new_left)
-  rows_with_new_key(key, key, right, new_right)  // The same goes for the right.
+  rows_with_new_key(key, key, left, right, new_left, new_right)
   count_of_one_key(added, key, finding, columns, all_left, all_right)
-}
-
-spec fn all_have<K: Owned + Ordered>(key: K, rows: [Row<K>]) -> Bool {
-  every row in rows { row.key == key }
-}
-
-spec fn none_has<K: Owned + Ordered>(key: K, rows: [Row<K>]) -> Bool {
-  every row in rows { row.key != key }
-}
-
-proof fn rows_with_new_key<K: Owned + Ordered>(
-  wanted: K,
-  key: K,
-  rows: [Row<K>],
-  new_rows: [Row<K>],
-) {
-  require none_has(key, rows), all_have(key, new_rows)
-  claim identical(
-    rows_with(wanted, rows + new_rows),
-    if wanted == key { new_rows } else { rows_with(wanted, rows) },
-  )
 }
 
 proof fn count_is_unchanged<K: Owned + Ordered>(
@@ -264,11 +224,7 @@ proof fn count_is_unchanged<K: Owned + Ordered>(
   all_left: [Row<K>],
   all_right: [Row<K>],
 ) {
-  require every row in rows {
-    identical(rows_with(row.key, all_left), rows_with(row.key, left))
-      and identical(rows_with(row.key, all_right), rows_with(row.key, right))
-  }
-
+  require are_found_alike(rows, left, right, all_left, all_right)
   claim true_count(rows, finding, columns, all_left, all_right)
     == true_count(rows, finding, columns, left, right)
 }
@@ -300,9 +256,8 @@ proof fn copy_with_new_key<K: Owned + Ordered>(
   new_right: [Row<K>],
 ) {
   require is_faithful_copy(columns, left, right), is_found(:equal, columns, new_left, new_right)
-  require every row in left { row.key < key }
-  require every row in new_left { row.key == key and row.cells.size == columns.size }
-  require every row in new_right { row.key == key and row.cells.size == columns.size }
+  require is_new_key(key, left, right, new_left, new_right)
+  require have_width(columns.size, new_left), have_width(columns.size, new_right)
   claim is_faithful_copy(columns, left + new_left, right + new_right)
 }
 
@@ -332,10 +287,7 @@ proof fn counts_new_duplicate_key<K: Owned + Ordered>(
   new_right: [Row<K>],
   options: Options,
 ) {
-  require none_has(key, left),
-    none_has(key, right),
-    all_have(key, new_left),
-    all_have(key, new_right)
+  require is_new_key(key, left, right, new_left, new_right)
   require before.counts_duplicate_keys(left, right, options),
     after.has_counted_key(before, new_left, new_right, options)
 
@@ -353,8 +305,7 @@ proof fn counts_new_duplicate_key<K: Owned + Ordered>(
     is_repeated(other, all_left, all_right)
       == if other == key { is_duplicate } else { is_repeated(other, left, right) }
   } by {
-    rows_with_new_key(other, key, left, new_left)
-    rows_with_new_key(other, key, right, new_right)
+    rows_with_new_key(other, key, left, right, new_left, new_right)
   }
 
   // So a list of the keys that were repeated only needs the new key, if that's repeated too.

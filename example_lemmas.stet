@@ -65,10 +65,7 @@ proof fn pairs_with_new_key<K: Owned + Copy + Ordered>(
   new_left: [Row<K>],
   new_right: [Row<K>],
 ) {
-  require none_has(key, left),
-    none_has(key, right),
-    all_have(key, new_left),
-    all_have(key, new_right)
+  require is_new_key(key, left, right, new_left, new_right)
 
   spec all_left = left + new_left
   spec all_right = right + new_right
@@ -77,18 +74,10 @@ proof fn pairs_with_new_key<K: Owned + Copy + Ordered>(
     all_pairs(left, right) + as_pair(new_left, new_right),
   )
 
-  prove every row in left {
-    identical(rows_with(row.key, all_left), rows_with(row.key, left))
-      and identical(rows_with(row.key, all_right), rows_with(row.key, right))
-  } by {
-    rows_with_new_key(row.key, key, left, new_left)
-    rows_with_new_key(row.key, key, right, new_right)
-  }
-
+  earlier_rows_are_found_alike(left, key, left, right, new_left, new_right)
   pairs_are_unchanged(left, left, right, all_left, all_right)
 
-  rows_with_new_key(key, key, left, new_left)
-  rows_with_new_key(key, key, right, new_right)
+  rows_with_new_key(key, key, left, right, new_left, new_right)
   pairs_of_one_key(new_left, key, all_left, all_right)
 }
 
@@ -99,11 +88,7 @@ proof fn pairs_are_unchanged<K: Owned + Copy + Ordered>(
   all_left: [Row<K>],
   all_right: [Row<K>],
 ) {
-  require every row in rows {
-    identical(rows_with(row.key, all_left), rows_with(row.key, left))
-      and identical(rows_with(row.key, all_right), rows_with(row.key, right))
-  }
-
+  require are_found_alike(rows, left, right, all_left, all_right)
   claim identical(pairs_of(rows, all_left, all_right), pairs_of(rows, left, right))
 }
 
@@ -154,10 +139,7 @@ proof fn shows_new_unmatched<K: Owned + Ordered>(
   new_right: [Row<K>],
   options: Options,
 ) {
-  require none_has(key, left),
-    none_has(key, right),
-    all_have(key, new_left),
-    all_have(key, new_right)
+  require is_new_key(key, left, right, new_left, new_right)
   require before.shows_unmatched(left, right, options),
     after.has_added_unmatched(before, new_left, new_right, options)
   claim after.shows_unmatched(left + new_left, right + new_right, options)
@@ -175,11 +157,8 @@ proof fn unmatched_with_new_key<K: Owned + Ordered>(
   new_left: [Row<K>],
   new_right: [Row<K>],
 ) {
-  require none_has(key, left),
-    none_has(key, right),
-    all_have(key, new_left),
-    all_have(key, new_right)
-  require none_has(key, earlier), all_have(key, added)
+  require is_new_key(key, left, right, new_left, new_right)
+  require all_below(key, earlier), all_have(key, added)
 
   spec all_left = left + new_left
   spec all_right = right + new_right
@@ -189,10 +168,10 @@ proof fn unmatched_with_new_key<K: Owned + Ordered>(
       + if new_left.size + new_right.size == 1 { added } else { [] },
   )
 
+  earlier_rows_are_found_alike(earlier, key, left, right, new_left, new_right)
   unmatched_are_unchanged(earlier, left, right, all_left, all_right)
 
-  rows_with_new_key(key, key, left, new_left)
-  rows_with_new_key(key, key, right, new_right)
+  rows_with_new_key(key, key, left, right, new_left, new_right)
   prove identical(
     unmatched_in(added, all_left, all_right),
     if new_left.size + new_right.size == 1 { added } else { [] },
@@ -206,11 +185,7 @@ proof fn unmatched_are_unchanged<K: Owned + Ordered>(
   all_left: [Row<K>],
   all_right: [Row<K>],
 ) {
-  require every row in rows {
-    identical(rows_with(row.key, all_left), rows_with(row.key, left))
-      and identical(rows_with(row.key, all_right), rows_with(row.key, right))
-  }
-
+  require are_found_alike(rows, left, right, all_left, all_right)
   claim identical(unmatched_in(rows, all_left, all_right), unmatched_in(rows, left, right))
 }
 
@@ -246,10 +221,7 @@ proof fn show_new_duplicate<K: Owned + Ordered>(
   new_right: [Row<K>],
   options: Options,
 ) {
-  require all_below(key, left),
-    all_below(key, right),
-    all_have(key, new_left),
-    all_have(key, new_right)
+  require is_new_key(key, left, right, new_left, new_right)
   require show_duplicates(before, left, right, options),
     have_added_duplicate(after, before, key, new_left, new_right, options)
 
@@ -261,12 +233,7 @@ proof fn show_new_duplicate<K: Owned + Ordered>(
     duplicate.key < key and duplicate.is_true_of(all_left, all_right, options)
   }
 
-  rows_with_new_key(key, key, left, new_left)
-  rows_with_new_key(key, key, right, new_right)
-}
-
-spec fn all_below<K: Owned + Ordered>(key: K, rows: [Row<K>]) -> Bool {
-  every row in rows { row.key < key }
+  rows_with_new_key(key, key, left, right, new_left, new_right)
 }
 
 proof fn true_report_shows_real_changes<K: Owned + Copy + Ordered>(

@@ -109,10 +109,7 @@ proof fn handover_describes_new_key<K: Owned + Copy + Ordered>(
   spec left = tally_before.lefts
   spec right = tally_before.rights
 
-  require all_below(key, left),
-    all_below(key, right),
-    all_have(key, new_left),
-    all_have(key, new_right)
+  require is_new_key(key, left, right, new_left, new_right)
   require before.describes(tally_before.report, columns, left, right),
     tally_after.report.has_added(tally_before.report, columns, new_left, new_right),
     after.has_settled(before, columns, new_left, new_right)
@@ -145,10 +142,7 @@ proof fn hands_over_new_key<K: Owned + Copy + Ordered>(
   new_right: [Row<K>],
   with_tolerated: Bool,
 ) {
-  require all_below(key, left),
-    all_below(key, right),
-    all_have(key, new_left),
-    all_have(key, new_right)
+  require is_new_key(key, left, right, new_left, new_right)
   require are_all_differences(earlier, columns, left, right, with_tolerated)
   require are_made_by(added, columns, new_left, new_right, with_tolerated)
 
@@ -174,8 +168,7 @@ proof fn hands_over_new_key<K: Owned + Copy + Ordered>(
       with_tolerated,
     )
   } by {
-    rows_with_new_key(other, key, left, new_left)
-    rows_with_new_key(other, key, right, new_right)  // The same goes for the right.
+    rows_with_new_key(other, key, left, right, new_left, new_right)
     differences_with_new_key(other, key, earlier, added)
   }
 }

@@ -79,18 +79,14 @@ proof fn tallies_new_runs<K: Owned + Copy + Ordered>(
   spec marks = marks_of(earlier, left, right)
   spec all_marks = marks_of(earlier + added, left + new_left, right + new_right)
 
-  require all_below(key, left),
-    all_below(key, right),
-    all_have(key, new_left),
-    all_have(key, new_right)
+  require is_new_key(key, left, right, new_left, new_right)
   require before.describes(marks, options), after.has_added(before, key, added.size, is_unmatched)
 
   claim after.describes(all_marks, options)
 
   // The new rows have marks of their own, and change no earlier one.
   new_marks = added.map(_ => Mark<K> { key, is_unmatched })
-  rows_with_new_key(key, key, left, new_left)
-  rows_with_new_key(key, key, right, new_right)
+  rows_with_new_key(key, key, left, right, new_left, new_right)
   prove identical(all_marks, marks + new_marks)
 
   if added.size > 0 {

@@ -11,6 +11,7 @@ part difference
 part example_lemmas
 part key_rows
 part meaning
+part new_key_lemmas
 part printing
 part reading
 part receiving
