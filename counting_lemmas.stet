@@ -4,6 +4,8 @@ part of tablediff
 
 // What's true of a tally between one key and the next.
 spec fn Tally.is_sound<K: Owned + Copy + Ordered>(self) -> Bool {
+  opaque
+
   pairs = all_pairs(@lefts, @rights)
   @report.columns.size == @columns.size
     and @report.describes(@columns, @lefts, @rights)
@@ -300,13 +302,7 @@ proof fn counts_new_duplicate_key<K: Owned + Ordered>(
   // The new key hasn't been counted before. Without this step, the proof takes a long search.
   prove not is_repeated(key, left, right)
 
-  // The new rows decide whether their key is repeated, and change that for no other key.
-  prove every other: K {
-    is_repeated(other, all_left, all_right)
-      == if other == key { is_duplicate } else { is_repeated(other, left, right) }
-  } by {
-    rows_with_new_key(other, key, left, right, new_left, new_right)
-  }
+  repeats_with_new_key(key, left, right, new_left, new_right)
 
   // So a list of the keys that were repeated only needs the new key, if that's repeated too.
   prove every earlier: KeyList<K> {

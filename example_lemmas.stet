@@ -231,9 +231,17 @@ proof fn show_new_duplicate<K: Owned + Ordered>(
 
   prove every duplicate in before {
     duplicate.key < key and duplicate.is_true_of(all_left, all_right, options)
+  } by {
+    rows_with_new_key(duplicate.key, key, left, right, new_left, new_right)
   }
 
   rows_with_new_key(key, key, left, right, new_left, new_right)
+  repeats_with_new_key(key, left, right, new_left, new_right)
+  prove every other: K {
+    if is_repeated(other, all_left, all_right) { is_shown_or_later(other, after, options) }
+  } by {
+    prove if other != key { is_shown_or_later(other, before, options) }
+  }
 }
 
 proof fn true_report_shows_real_changes<K: Owned + Copy + Ordered>(

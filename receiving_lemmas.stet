@@ -235,5 +235,7 @@ proof fn count_duplicates<K: Owned>(side: Side, rows: [Row<K>]) {
 
 // What has been handed over for the latest key is the duplicates among these rows.
 spec fn Handover.has_seen<K: Owned>(self, left: [Row<K>], right: [Row<K>]) -> Bool {
+  opaque
+
   if @wanted != :nothing { identical(@handed, @settled + duplicates_among(left, right)) }
 }

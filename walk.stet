@@ -180,9 +180,10 @@ fn gather<K: Owned + Copy + Ordered, E>(
   claim identical(handover.settled, (old handover).settled)
 
   while cursor.take_row(key) is some(row) {
-    invariant cursor.has_asked_since(old cursor)
+    invariant cursor.has_asked_since(old cursor) and cursor.has_followed_since(old cursor)
     invariant cursor.is_sound() and rows.is_sound()
     invariant handover.has_seen(rows.lefts, rows.rights)
+    invariant handover.has_noted_since(old handover) and nothing_has_failed<K>()
 
     handover.see_row(cursor.side, row, rows, receive)
     rows.add(cursor.side, row)
