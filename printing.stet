@@ -1,9 +1,9 @@
-// A report as text, for a person to read.
+// Lays a report out as text, for a person to read.
 
 part of tablediff
 
-import printf
 import unicode
+import ./escaping { label, literal }
 
 Report<K: Shown + Copy + Owned> is Shown {
   fn text(self) -> Text {
@@ -45,6 +45,7 @@ fn columns_table<K: Owned>(columns: [ColumnSummary<K>]) -> Text {
   )
 }
 
+// `format_table` makes the names safe to print by itself.
 fn table_of(take heading: List<Text>, rows: [(Text, Size, Size)]) -> Text {
   var lines: List<List<Text>> = [heading]
   for (name, first, second) in rows {
@@ -57,9 +58,10 @@ fn table_of(take heading: List<Text>, rows: [(Text, Size, Size)]) -> Text {
 fn combinations_section<K: Shown + Copy + Owned>(report: Report<K>) -> Text {
   var lines = List<Text>()
   for combination in report.combinations {
-    lines.push("{combination.columns.join(" + ")}: {rows_phrase(combination.count)}")
+    lines.push("{label(combination.columns.join(" + "))}: {rows_phrase(combination.count)}")
     for pair in combination.examples {
-      changes = combination.positions.map(at => "{report.columns[at].name} {change(pair, at)}")
+      changes =
+        combination.positions.map(at => "{label(report.columns[at].name)} {change(pair, at)}")
       lines.push("  key {literal(pair.key)}: {changes.join(", ")}")
     }
   }
@@ -78,7 +80,10 @@ fn combinations_section<K: Shown + Copy + Owned>(report: Report<K>) -> Text {
 fn column_examples<K: Shown + Copy + Owned>(columns: [ColumnSummary<K>]) -> List<Text> {
   var lines = List<Text>()
   for at, column in columns {
-    if not column.examples.is_empty() { lines.push("{column.name}: {rows_phrase(column.changed)}") }
+    if not column.examples.is_empty() {
+      lines.push("{label(column.name)}: {rows_phrase(column.changed)}")
+    }
+
     for pair in column.examples { lines.push("  key {literal(pair.key)}: {change(pair, at)}") }
   }
 
@@ -123,10 +128,11 @@ fn duplicate_lines<K: Shown + Copy>(duplicate: Duplicate<K>) -> List<Text> {
   lines
 }
 
-// A section with no lines is left out.
+// A section with no lines is left out. A line is trimmed since a row may have no cells to follow
+// its key.
 fn section(heading: Str, lines: [Text]) -> Text {
   if lines.is_empty() { return "" }
-  heading + lines.map(line => "\n  {printf.replace_control_chars(line.trim_end())}").join("")
+  heading + lines.map(line => "\n  {line.trim_end()}").join("")
 }
 
 fn rows_phrase(count: Int) -> Text { count.with_noun("row", "rows") }
@@ -139,52 +145,4 @@ fn cells_text(cells: [Cell]) -> Text { cells.map(cell => cell_text(cell)).join("
 
 fn cell_text(cell: Cell) -> Text {
   if cell is some(text) { literal(text) } else { "null" }
-}
-
-// Prints a value as it would be inside a tuple, where text is quoted and escaped. That shows a
-// stray space, and keeps a cell from being taken for a null or from sending commands to a terminal.
-fn literal<T: Shown + Copy>(value: T) -> Text {
-  in_tuple = "{(0, value)}"  // A list won't do, since a list of Ascii prints as bare text.
-  escape_unclear(in_tuple["(0, ".size..in_tuple.size - 1])
-}
-
-// Escapes what a reader would miss or take for something else, since a move often damages just
-// that. A letter that isn't in its composed form (NFC) looks the same as the one that is, and a
-// mark that follows an escape would sit on it.
-fn escape_unclear(text: Str) -> Text {
-  var escaped = "", is_after_escape = false
-  for letter in unicode.graphemes(text) {
-    is_composed = letter.is_ascii() or unicode.nfc(letter) == letter
-    for c in letter.chars {
-      is_stray_mark = is_mark(c) and (is_after_escape or ends_with_quoted_control(escaped))
-      is_clear = is_visible(c) and (is_composed or Int(c) < 0x80) and not is_stray_mark
-      if is_clear { escaped.push_char(c) } else { escaped.add("\\u\{{Int(c).hex(1)}\}") }
-      is_after_escape = not is_clear
-    }
-  }
-
-  escaped
-}
-
-fn is_mark(c: Char) -> Bool {
-  unicode.category(c) is :nonspacing_mark | :spacing_mark | :enclosing_mark
-}
-
-// Quoting turns a control character into `\n` or the likes of `\x09`, and doubles a real backslash.
-fn ends_with_quoted_control(text: Str) -> Bool {
-  (_, some(code)) = text.last_bytes(`\x09`.size).cut_last('\\') else return false
-  is_hex = code.size == 3 and code.strip_prefix("x")?.parse_digits(16) is not none
-  if code != "n" and not is_hex { return false }
-
-  (_, backslashes) = unicode.split_suffix_where(text.trim_suffix(code), c => c == '\\')
-  backslashes.size % 2 == 1
-}
-
-fn is_visible(c: Char) -> Bool {
-  unicode.is_printable(c) and not unicode.is_default_ignorable(c) and not is_blank(c)
-}
-
-// Unicode counts these as letters, marks or symbols, but they're drawn as nothing.
-fn is_blank(c: Char) -> Bool {
-  c is '\u{2800}' | '\u{13441}' | '\u{13442}' | '\u{16fe4}' | '\u{1d159}'
 }
