@@ -17,7 +17,7 @@ Report<K: Shown + Copy + Owned> is Shown {
       section("Runs only on the left:", run_lines(@left_runs, @left_run_count)),
       section("Only on the right:", unmatched_lines(@unmatched_right_examples, @right.unmatched)),
       section("Runs only on the right:", run_lines(@right_runs, @right_run_count)),
-      duplicates_section(@duplicate_examples, @duplicate_key_count),
+      section("Duplicate keys:", duplicate_key_lines(@duplicate_examples, @duplicate_key_count)),
     ]
 
     sections.filter(text => not text.is_empty()).join("\n\n")
@@ -91,30 +91,21 @@ fn column_examples<K: Shown + Copy + Owned>(columns: [ColumnSummary<K>]) -> List
 }
 
 fn unmatched_lines<K: Shown + Copy>(rows: [Row<K>], count: Size) -> List<Text> {
-  var lines = rows.map(row => "key {literal(row.key)}: {cells_text(row.cells)}")
-  if 0 < rows.size < count { lines.push("and {(count - rows.size).with_commas()} more") }
-  lines
+  rows.map(row => "key {literal(row.key)}: {cells_text(row.cells)}")
+    + unlisted_line(rows.size, count, "more", "more")
 }
 
 fn run_lines<K: Shown + Copy>(runs: [Run<K>], count: Size) -> List<Text> {
-  var lines = runs.map(run => {
-    "keys {literal(run.first_key)} to {literal(run.last_key)}: {rows_phrase(run.row_count)}"
-  })
-
-  if 0 < runs.size < count {
-    lines.push("and {(count - runs.size).with_noun("more run", "more runs")}")
-  }
-
-  lines
+  runs.map(run => run_line(run)) + unlisted_line(runs.size, count, "more run", "more runs")
 }
 
-fn duplicates_section<K: Shown + Copy>(duplicates: [Duplicate<K>], key_count: Size) -> Text {
-  var lines = duplicates.flat_map(duplicate => duplicate_lines(duplicate))
-  if 0 < duplicates.size < key_count {
-    lines.push("and {(key_count - duplicates.size).with_noun("more key", "more keys")}")
-  }
+fn run_line<K: Shown + Copy>(run: Run<K>) -> Text {
+  "keys {literal(run.first_key)} to {literal(run.last_key)}: {rows_phrase(run.row_count)}"
+}
 
-  section("Duplicate keys:", lines)
+fn duplicate_key_lines<K: Shown + Copy>(duplicates: [Duplicate<K>], count: Size) -> List<Text> {
+  duplicates.flat_map(duplicate => duplicate_lines(duplicate))
+    + unlisted_line(duplicates.size, count, "more key", "more keys")
 }
 
 fn duplicate_lines<K: Shown + Copy>(duplicate: Duplicate<K>) -> List<Text> {
@@ -126,6 +117,11 @@ fn duplicate_lines<K: Shown + Copy>(duplicate: Duplicate<K>) -> List<Text> {
   for row in duplicate.left.first_rows { lines.push("  left:  {cells_text(row.cells)}") }
   for row in duplicate.right.first_rows { lines.push("  right: {cells_text(row.cells)}") }
   lines
+}
+
+// The line that ends a list that's cut short. There's none for a list that's whole or empty.
+fn unlisted_line(listed: Size, count: Size, singular: Str, plural: Str) -> List<Text> {
+  if 0 < listed < count { ["and {(count - listed).with_noun(singular, plural)}"] } else { [] }
 }
 
 // A section with no lines is left out. A line is trimmed since a row may have no cells to follow
