@@ -56,12 +56,12 @@ fn table_of(take heading: List<Text>, rows: [(Text, Size, Size)]) -> Text {
 }
 
 fn combinations_section<K: Shown + Copy + Owned>(report: Report<K>) -> Text {
+  names = report.columns.map(column => label(column.name))
   var lines = List<Text>()
   for combination in report.combinations {
     lines.push("{label(combination.columns.join(" + "))}: {rows_phrase(combination.count)}")
     for pair in combination.examples {
-      changes =
-        combination.positions.map(at => "{label(report.columns[at].name)} {change(pair, at)}")
+      changes = combination.positions.map(at => "{names[at]} {change(pair, at)}")
       lines.push("  key {literal(pair.key)}: {changes.join(", ")}")
     }
   }
