@@ -3,12 +3,11 @@
 // beside this file. It exits with 0 if the data is intact, 1 if it differs and 2 if it can't tell.
 // A third argument names a new CSV file, which gets every difference.
 
-import csv
 import io
-import streams
 import system { Setting }
-import tablediff { Cell, Column, Report, Row, Side }
+import tablediff { Cell, Column, Report }
 import ./differences
+import ./exports { Export }
 import ./new_file
 
 fn customer_columns() -> List<Column> {
@@ -31,104 +30,28 @@ fn unpunctuated(phone: Str) -> List<u8> {
   phone.bytes.filter(byte => byte is not ' ' | '+' | '-' | '.' | '/' | '(' | ')')
 }
 
-type Export {
-  side: Side,
-  path: Path,
-  file: io.File,
-  lines: streams.LineReader,
-  rows: csv.LineReader,
-  is_header_checked: Bool = false,
-}
-
-pub data BadExport { file: Text, line: Int, problem: Text }
-
-BadExport is Shown {
-  fn text(self) -> Text { "{@file}, line {@line}: {@problem}" }
-}
-
-fn Export.open(side: Side, path: Path) -> Export {
-  rows = csv.named_line_reader(',')
-
-  // No line can be longer than a row, so there's no need to find the end of one that is.
-  lines = streams.LineReader.new_fail_fast(rows.max_row_bytes)
-  Export { side, path, file: io.open(path), lines, rows }
-}
-
-fn Export.next_line(edit self) -> Bool {
-  @file.next_line(edit @lines) catch io.Error { reason: :too_large, line_number, .. } {
-    line = if @rows.is_mid_row() { @rows.line } else { line_number }
-    fail BadExport { file: "{@path}", line, problem: "{csv.ErrorKind.row_too_long.message()}" }
-  }
-}
-
-fn Export.next_row(edit self, columns: [Column]) -> Row<Int>? {
-  loop {
-    has_line = @next_line()
-    outcome = if has_line { @rows.add_line(@lines.line_with_ending()) } else { @rows.end() }
-    match outcome {
-      :row => return @current_row(columns)
-      :invalid(reason) => fail @problem("{reason.message()}")
-      :need_input => {
-        // An export that failed may end with no header. That isn't a table with no rows.
-        is_past_header = not @rows.names.is_empty() or not has_line
-        if is_past_header and not @is_header_checked { @check_header(columns) }
-        if not has_line { return none }
-      }
-    }
-  }
-}
-
-// Any other column on the left could be lost unnoticed. One that's only on the right is no loss.
-fn Export.check_header(edit self, columns: [Column]) {
-  compared = ["id"] + columns.map(column => column.name)
-  var problems = List<Text>()
-  if compared.first_where(it => not @rows.names.has(it)) is some(name) {
-    problems.push("there's no column called {name}")
-  }
-
-  if @side is :left and @rows.names.first_where(it => not compared.has(it)) is some(name) {
-    problems.push("the demo doesn't compare the column '{name}'")
-  }
-
-  if not problems.is_empty() {
-    fail BadExport { file: "{@path}", line: 1, problem: problems.join(", and ") }
-  }
-
-  @is_header_checked = true
-}
-
-// Cells are found by name, so the two files may have their columns in different orders.
-fn Export.current_row(self, columns: [Column]) -> Row<Int> {
-  Row {
-    // As a number, 9 comes before 10. A Text key would need the files sorted the other way.
-    key: @cell("id").to_int() else fail @problem("the id isn't a whole number"),
-    cells: columns.map(column => some(@cell(column.name))),
-  }
-}
-
-fn Export.cell(self, name: Str) -> Text { @rows.get(name) else panic("the header was checked") }
-
-fn Export.problem(self, problem: Text) -> BadExport {
-  BadExport { file: "{@path}", line: @rows.line, problem }
-}
+// What `compare_files` fails with if it can't read an export as the customer table.
+pub type BadExport = exports.BadExport
 
 pub fn compare_files(before_path: Path, after_path: Path) -> Report<Int> {
   columns = customer_columns()
-  var before = Export.open(:left, before_path), after = Export.open(:right, after_path)
-  tablediff.compare(columns, () => before.next_row(columns), () => after.next_row(columns))
+  var before = Export.open(:left, before_path, columns)
+  var after = Export.open(:right, after_path, columns)
+  tablediff.compare(columns, () => before.next_row(), () => after.next_row())
 }
 
 // The file only gets its name once the report has come, since until then its records may be wrong.
 fn compare_and_save(before_path: Path, after_path: Path, name: Setting) -> Report<Int> {
   columns = customer_columns()
-  var before = Export.open(:left, before_path), after = Export.open(:right, after_path)
+  var before = Export.open(:left, before_path, columns)
+  var after = Export.open(:right, after_path, columns)
   var report: Report<Int>? = none
   new_file.save(name, (edit out) => {
     out.add(differences.header(columns))
     report = tablediff.compare_with_receiver(
       columns,
-      () => before.next_row(columns),
-      () => after.next_row(columns),
+      () => before.next_row(),
+      () => after.next_row(),
       difference => out.add(differences.records(difference, columns)),
     )
   })

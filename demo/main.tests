@@ -1,3 +1,4 @@
+import csv
 import system { FakeDisk, FakeEnv, FakeLog, FakeStdout, FsError }
 import tasks
 import server/scenarios { main_host, read_file, run_command, write_file }
