@@ -33,34 +33,32 @@ fn unpunctuated(phone: Str) -> List<u8> {
 // What `compare_files` fails with if it can't read an export as the customer table.
 pub type BadExport = exports.BadExport
 
-pub fn compare_files(before_path: Path, after_path: Path) -> Report<Int> {
+// With `differences_name`, it also saves every difference in a new file. That only gets its name
+// once the report has come, since until then its records may be wrong.
+pub fn compare_files(
+  before_path: Path,
+  after_path: Path,
+  differences_name: Setting? = none,
+) -> Report<Int> {
   columns = customer_columns()
   var before = Export.open(:left, before_path, columns)
   var after = Export.open(:right, after_path, columns)
-  tablediff.compare(columns, () => before.next_row(), () => after.next_row())
-}
 
-// The file only gets its name once the report has come, since until then its records may be wrong.
-fn compare_and_save(before_path: Path, after_path: Path, name: Setting) -> Report<Int> {
-  columns = customer_columns()
-  var before = Export.open(:left, before_path, columns)
-  var after = Export.open(:right, after_path, columns)
-  var report: Report<Int>? = none
+  name = differences_name
+    else return tablediff.compare(columns, () => before.next_row(), () => after.next_row())
+
   new_file.save(name, (edit out) => {
     out.add(differences.header(columns))
-    report = tablediff.compare_with_receiver(
+    tablediff.compare_with_receiver(
       columns,
       () => before.next_row(),
       () => after.next_row(),
       difference => out.add(differences.records(difference, columns)),
     )
   })
-
-  report else panic("the file is only saved after a comparison")
 }
 
-// A reader such as `head` has stopped on purpose. This is how a shell shows a program that it
-// ended.
+// A shell reports this code (128 + SIGPIPE) for most programs that write to a closed pipe.
 const closed_pipe_code: u8 = 141
 
 fn main() -> u8 {
@@ -68,23 +66,27 @@ fn main() -> u8 {
   claim if result <= 1 { io.write_stdout returned _ }
   claim if result == 2 { Log.line called }
 
-  report = match Env.args() {
-    [before, after] => compare_files("{before}", "{after}")
-    [before, after, name] => compare_and_save("{before}", "{after}", name)
+  (before, after, differences_name): (Setting, Setting, Setting?) = match Env.args() {
+    [before, after] => (before, after, none)
+    [before, after, name] => (before, after, name)
     else => {
       Log.line("usage: demo BEFORE.csv AFTER.csv [DIFFERENCES.csv]")
       return 2
     }
-  } catch e {
+  }
+
+  report = compare_files("{before}", "{after}", differences_name) catch e {
     Log.line("can't compare them: {e}")
     return 2
   }
 
   // The report comes after the file, so that none is printed if the file can't be saved.
   io.write_stdout("{report}\n") catch e {
+    // A reader such as `head` closes the pipe on purpose, so that isn't an error.
     if e.reason is :closed { return closed_pipe_code }
+
     Log.line("couldn't write the report: {e}")
-    if Env.args() is [_, _, name] { new_file.discard("{name}") }
+    if differences_name is some(name) { new_file.discard("{name}") }
     return 2
   }
 

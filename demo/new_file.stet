@@ -4,9 +4,10 @@ import file_changes { Writer }
 import io
 import system { Setting }
 
-// Saves what `fill` adds, as it's added. If anything fails, no file is left. `io.save_new` won't
-// do, since it needs all the bytes in memory.
-pub fn save<E>(name: Setting, fill: fn(edit Writer) fails E | io.Error) fails E | io.Error {
+// Saves what `fill` adds, as it's added, and returns what `fill` does. If anything fails, no file
+// is left. `io.save_new` won't do, since it needs all the bytes in memory.
+pub fn save<T: Owned, E>(name: Setting, fill: fn(edit Writer) -> T fails E | io.Error) -> T
+    fails E | io.Error {
   path: Path = "{name}"
 
   // This only spares the work. It's the rename that makes sure, since the name may be taken later.
@@ -14,8 +15,9 @@ pub fn save<E>(name: Setting, fill: fn(edit Writer) fails E | io.Error) fails E 
 
   var written: Path = "{name.parent_folder()}/.partial-{Random.below(Int.max_value()).hex(16)}"
   file = io.create_new(written, none)
+  var filled: T? = none
   {
-    file_changes.write_from(file, 0, fill)
+    file_changes.write_from(file, 0, (edit out) => filled = fill(edit out))
     file.sync()
     io.rename_new(written, path, durable: false)
     written = path
@@ -24,6 +26,8 @@ pub fn save<E>(name: Setting, fill: fn(edit Writer) fails E | io.Error) fails E 
     discard(written)
     fail e
   }
+
+  filled else panic("a write that succeeds has called `fill`")
 }
 
 // Removes a file that this run wrote. The run has already failed, so another failure is only
