@@ -5,12 +5,13 @@
 
 import io
 import system { Setting }
-import tablediff { Cell, Column, Report }
+import tablediff { Column, Report }
 import ./differences
 import ./exports { Export }
 import ./new_file
+import ./phones { same_phone }
 
-fn customer_columns() -> List<Column> {
+pub fn customer_columns() -> List<Column> {
   [
     Column.exact("name"),
     Column.case_blind("email"),
@@ -19,15 +20,6 @@ fn customer_columns() -> List<Column> {
     Column.within("balance", 0.01),
     Column.custom("phone", same_phone),
   ]
-}
-
-fn same_phone(left: Cell, right: Cell) -> Bool {
-  phone = unpunctuated(left else "")
-  phone.any(byte => byte.is_digit()) and phone == unpunctuated(right else "")
-}
-
-fn unpunctuated(phone: Str) -> List<u8> {
-  phone.bytes.filter(byte => byte is not ' ' | '+' | '-' | '.' | '/' | '(' | ')')
 }
 
 // What `compare_files` fails with if it can't read an export as the customer table.

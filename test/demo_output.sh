@@ -36,7 +36,7 @@ for right_export in demo/after.csv demo/before.csv; do
   expect_refusal demo/before.csv "$right_export"
 done
 
-# demo/main.tests has these two texts in full.
+# demo/main.tests has the report in full, and demo/differences.tests has the file.
 expect_exit 1 "$work/report" demo/before.csv demo/after.csv "$work/out/differences.csv"
 [ "$(wc -l < "$work/report")" -eq 47 ] || wrong "the report isn't whole"
 [ "$(wc -l < "$work/out/differences.csv")" -eq 15 ] || wrong "the file isn't whole"
