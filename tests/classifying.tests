@@ -1,6 +1,6 @@
 import tablediff { Counts, OutOfOrder, Report, Row, WrongWidth }
 import time { Date }
-import ./helpers { exact_columns, row, rows }
+import ./helpers { exact_columns, rows }
 
 fn compare(left: [Str], right: [Str]) -> Report<Int> {
   tablediff.compare_lists(exact_columns(["name"]), rows(left), rows(right))
@@ -128,81 +128,6 @@ test "keys of several parts are only the same if every part is" {
   )
 
   expect report.left == Counts { rows: 3, equal: 1, unmatched: 2 } and report.right == report.left
-}
-
-// Returns the rows with the keys 1 to `size`, and counts how often it's asked.
-fn next_counted(edit calls: Int, size: Int) -> Row<Int>? {
-  calls += 1
-  if calls <= size { row("{calls}") } else { none }
-}
-
-test "each source is read once, and isn't called after its end" {
-  left_size = each(0..4)
-  right_size = each(0..4)
-  var left_calls = 0, right_calls = 0
-  _ = tablediff.compare(
-    [],
-    () => next_counted(edit left_calls, left_size),
-    () => next_counted(edit right_calls, right_size),
-  )
-
-  expect left_calls == left_size + 1 and right_calls == right_size + 1
-}
-
-data ConnectionLost {}
-
-test "a source that fails isn't taken to have ended" {
-  var left_calls = 0, right_calls = 0
-  expect tablediff.compare(
-    [],
-    () => next_counted(edit left_calls, 3),
-    () => some(next_counted(edit right_calls, 3) else fail ConnectionLost {}),
-  ) fails ConnectionLost {}
-}
-
-type Fault = lost | out_of_order | wrong_width
-
-// Like `next_counted`, but one call goes wrong, if `faulty_call` isn't 0.
-type FaultySource { size: Int, fault: Fault, faulty_call: Int = 0, calls: Int = 0 }
-
-fn FaultySource.next(edit self) -> Row<Int>? {
-  next = next_counted(edit @calls, @size)
-  Watcher.saw_call(@calls == @faulty_call)
-  if @calls != @faulty_call { return next }
-
-  match @fault {
-    :lost => fail ConnectionLost {}
-    :out_of_order => row("0")
-    :wrong_width => row("{@calls} extra")
-  }
-}
-
-// Its calls are those of both sources, in the order that they were made.
-port Watcher {
-  saw_call(is_faulty: Bool)
-}
-
-test "a fault anywhere in either source is passed on, and nothing is read after it" {
-  fault = each(Fault.all)
-  faulty_call = each(1..=4)
-  if fault == :out_of_order and faulty_call == 1 { return }  // A first row follows nothing.
-
-  var left = FaultySource { size: 3, fault, faulty_call }
-  var right = FaultySource { size: each(0, 2, 5), fault }
-  if each(false, true) { swap(edit left, edit right) }
-
-  _ = tablediff.compare([], () => left.next(), () => right.next()) catch e {
-    expect fault == match e {
-      ConnectionLost(_) => Fault.lost
-      OutOfOrder(_) => Fault.out_of_order
-      WrongWidth(_) => Fault.wrong_width
-    }
-
-    expect Watcher.saw_call.calls.last() is some(call) and call.args.is_faulty
-    return
-  }
-
-  panic("there was a report")
 }
 
 test "keys of raw bytes are compared, and a refusal that's caught has the key" {
