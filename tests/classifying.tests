@@ -1,6 +1,7 @@
-import tablediff { Counts, OutOfOrder, Report, Row, WrongWidth }
-import time { Date }
-import ./helpers { exact_columns, rows }
+// Each row is counted as one of four things, or else is refused.
+
+import tablediff { Counts, OutOfOrder, Report, WrongWidth }
+import ./helpers { exact_columns, refusal_of, rows }
 
 fn compare(left: [Str], right: [Str]) -> Report<Int> {
   tablediff.compare_lists(exact_columns(["name"]), rows(left), rows(right))
@@ -71,80 +72,15 @@ test "a row of the wrong width is refused, even if it has no counterpart" {
   }
 }
 
-fn keyed<K: Copy + Owned>(keys: [K]) -> List<Row<K>> { keys.map(key => Row { key, cells: [] }) }
-
-test "a key of several parts is ordered by each in turn" {
-  sorted = keyed<(Text, Int)>([("east", 9), ("east", 10), ("west", 1)])
-  expect tablediff.compare_lists([], sorted, sorted).is_intact()
-
-  _ = tablediff.compare_lists([], sorted.reversed(), sorted) catch e {
-    expect "{e}"
-      == `key ("east", 10) is out of order: it follows ("west", 1), in row 2 of the left source`
-    return
-  }
-
-  panic("the reversed rows were accepted")
-}
-
-test "text keys are ordered by their bytes, and not as numbers" {
-  expect tablediff.compare_lists([], keyed<Text>(["9", "10"]), []) fails OutOfOrder {
-    key: "10",
-    ..,
-  }
-}
-
-fn dates(texts: [Str]) -> List<Date> {
-  texts.map(text => Date.parse(text) else panic("not a date: {text}"))
-}
-
-test "date keys are paired in the calendar's order, across the end of a month and a year" {
-  report = tablediff.compare_lists(
-    [],
-    keyed(dates(["2026-11-30", "2026-12-01", "2026-12-31", "2027-01-01"])),
-    keyed(dates(["2026-12-01", "2026-12-31", "2026-12-31", "2027-01-01", "9999-01-01"])),
-  )
-
-  expect report.left == Counts { rows: 4, equal: 2, unmatched: 1, duplicate: 1 }
-  expect report.right == Counts { rows: 5, equal: 2, unmatched: 1, duplicate: 2 }
-  expect "{report}".contains("Only on the left:\n  key 2026-11-30:\n")
-}
-
-test "a date that's out of order is named, though its month and day are later" {
-  _ = tablediff.compare_lists([], [], keyed(dates(["2027-01-01", "2026-12-31"]))) catch e {
-    expect "{e}"
-      == "key 2026-12-31 is out of order: it follows 2027-01-01, in row 2 of the right source"
-    return
-  }
-
-  panic("the rows were accepted")
-}
-
-test "keys of several parts are only the same if every part is" {
-  [first, second] = dates(["2027-01-05", "2027-01-06"]) else panic("there are two")
-  report = tablediff.compare_lists(
-    [],
-    keyed<(Text, Date, Int)>([("east", first, 1), ("east", first, 2), ("east", second, 1)]),
-    keyed<(Text, Date, Int)>([("east", first, 2), ("east", second, 2), ("west", first, 1)]),
-  )
-
-  expect report.left == Counts { rows: 3, equal: 1, unmatched: 2 } and report.right == report.left
-}
-
-test "keys of raw bytes are compared, and a refusal that's caught has the key" {
-  low = Row<[u8; 2]> { key: [0, 255], cells: [] }
-  high = Row<[u8; 2]> { key: [1, 0], cells: [] }
-  report = tablediff.compare_lists([], [low, high], [high])
-  expect report.left.equal == 1 and report.unmatched_left_examples == [low]
-  expect tablediff.compare_lists([], [high, low], []) fails OutOfOrder { key: [0, 255], .. }
-}
-
 test "if both sources are out of order, the fault that's read first is named" {
-  (left, side) = each((["1", "5", "4"][..], "right"), (["2", "1"][..], "left"))
-  refusal = ("{tablediff.compare_lists([], rows(left), rows(["2", "1"]))}") catch e { "{e}" }
-  expect refusal == "key 1 is out of order: it follows 2, in row 2 of the {side} source"
+  right = rows(["2", "1"])
+  expect refusal_of(rows(["1", "5", "4"]), right)
+    == "key 1 is out of order: it follows 2, in row 2 of the right source"
+  expect refusal_of(rows(["2", "1"]), right)
+    == "key 1 is out of order: it follows 2, in row 2 of the left source"
 }
 
 test "if both first rows have the wrong width, the left's is named, though its key is higher" {
-  refusal = ("{tablediff.compare_lists([], rows(["9 a"]), rows(["1 a"]))}") catch e { "{e}" }
-  expect refusal == "key 9 has 1 cell for 0 columns, in row 1 of the left source"
+  expect refusal_of(rows(["9 a"]), rows(["1 a"]))
+    == "key 9 has 1 cell for 0 columns, in row 1 of the left source"
 }

@@ -1,13 +1,7 @@
 // A list that's cut short has to say so, or it would be taken for all that needs repair.
 
-import tablediff { Options, Report, Row }
-import ./helpers { exact_columns }
-
-fn rows_of(keys: [Int]) -> List<Row<Int>> { keys.sorted().map(key => Row { key, cells: ["a"] }) }
-
-fn report_on(left: [Int], right: [Int], options: Options = Options {}) -> Report<Int> {
-  tablediff.compare_lists(exact_columns(["name"]), rows_of(left), rows_of(right), options)
-}
+import tablediff { Options, Report }
+import ./helpers { report_on }
 
 // The lines under a heading, of which there are none if the section is left out.
 fn section(heading: Str, report: Report<Int>) -> List<Text> {

@@ -1,12 +1,6 @@
-import tablediff { Report, Row, Run }
+import tablediff { Run }
 import time { Date }
-import ./helpers { exact_columns, rows }
-
-fn rows_of(keys: [Int]) -> List<Row<Int>> { keys.map(key => Row { key, cells: ["a"] }) }
-
-fn report_on(left: [Int], right: [Int]) -> Report<Int> {
-  tablediff.compare_lists(exact_columns(["name"]), rows_of(left), rows_of(right))
-}
+import ./helpers { date, exact_columns, keyed, report_on, rows, rows_of }
 
 fn run(first_key: Int, last_key: Int, row_count: Size) -> Run<Int> {
   Run { first_key, last_key, row_count }
@@ -69,7 +63,7 @@ test "duplicates that only the other source has don't end a run" {
 }
 
 test "keys needn't be numbers" {
-  names: List<Row<Text>> = ["ann", "bo", "cy"].map(key => Row<Text> { key, cells: [] })
+  names = keyed<Text>(["ann", "bo", "cy"])
   report = tablediff.compare_lists([], names[..1], names)
   expect report.right_runs == [Run<Text> { first_key: "bo", last_key: "cy", row_count: 2 }]
   expect "{report}".lines().last_items(2)
@@ -77,17 +71,14 @@ test "keys needn't be numbers" {
 }
 
 test "a run's keys may have several parts, and cross the end of a year" {
-  days = ["2026-12-30", "2026-12-31", "2027-01-01", "2027-01-02"].map(day => Row<(Text, Date)> {
-    key: ("east", Date.parse(day) else panic("not a date: {day}")),
-    cells: [],
-  })
-
-  expect "{tablediff.compare_lists([], days, days[3..])}".lines().last()
+  days = ["2026-12-30", "2026-12-31", "2027-01-01", "2027-01-02"]
+  left = keyed<(Text, Date)>(days.map(day => ("east", date(day))))
+  expect "{tablediff.compare_lists([], left, left[3..])}".lines().last()
     == `  keys ("east", 2026-12-30) to ("east", 2027-01-01): 3 rows`
 }
 
 test "a run's keys are escaped like any others" {
-  names = ["Jose\u{301}", "Jos\u{e9}\n"].map(key => Row<Text> { key, cells: [] })
+  names = keyed<Text>(["Jose\u{301}", "Jos\u{e9}\n"])
   expect "{tablediff.compare_lists([], names, [])}".lines().last()
     == `  keys "Jose\u{301}" to "José\n": 2 rows`
 }
