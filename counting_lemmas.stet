@@ -20,9 +20,17 @@ spec fn Tally.is_sound<K: Owned + Copy + Ordered>(self) -> Bool {
     and identical(@combinations.changes, changes_in(@columns, pairs))
 }
 
+// The part of `is_sound` that the tally's own code relies on. Preconditions ask for no more, since
+// `is_sound` calls the columns' rules, and every claim would then assume that those return.
+spec fn Tally.is_ready(self) -> Bool {
+  opaque
+
+  @report.columns.size == @columns.size and @combinations.is_sound()
+}
+
 // These are the rows of the next key, and are fit to compare.
 spec fn Tally.can_add<K: Owned + Copy + Ordered>(self, key: K, rows: KeyRows<K>) -> Bool {
-  @is_sound()
+  @is_ready()
     and rows.is_sound()
     and rows.max_kept == max(@options.max_examples, 1)
     and rows.lefts.size + rows.rights.size > 0

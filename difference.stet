@@ -82,7 +82,7 @@ fn Handover.see_key<K: Owned + Copy, E>(
   claim before call_receiver<K>(at, _, _) { is_next_difference<K>(at - old @count) }
   claim if succeeds { @has_noted_since(old self) and nothing_has_failed<K>() }
   claim if succeeds {
-    @has_seen_outcome(old self, old outcome, positions) and @has_seen([], [])
+    @has_seen_outcome(old self, old outcome, positions) and @is_settled()
   }
 
   if @wanted == :nothing { return }

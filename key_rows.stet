@@ -17,6 +17,8 @@ type KeyRows<K: Owned> {
 }
 
 spec fn KeyRows.is_sound(self) -> Bool {
+  opaque
+
   @max_kept >= 1 and @left.keeps_first(@lefts, @max_kept) and @right.keeps_first(@rights, @max_kept)
 }
 
@@ -32,6 +34,9 @@ fn KeyRows.new<K: Owned>(options: Options) -> KeyRows<K> {
 }
 
 fn KeyRows.clear(edit self) {
+  claim identical(self, KeyRows<K> { max_kept: old @max_kept })
+  claim if @max_kept >= 1 { @is_sound() }
+
   @lefts = proof_only([])
   @rights = proof_only([])
   @left.clear()

@@ -32,6 +32,8 @@ spec fn Cursor.has_asked_since<K: Owned>(self, start: Cursor<K>) -> Bool {
 
 // The cursor has read the first of these rows, and all of them if its source has ended.
 spec fn Cursor.follows<K: Owned>(self, rows: [Row<K>]) -> Bool {
+  opaque
+
   @given.size <= rows.size
     and identical(@given, rows[..@given.size])
     and if @has_ended { @given.size == rows.size }

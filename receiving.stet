@@ -159,5 +159,7 @@ spec fn Handover.has_noted_since<K: Owned>(self, start: Handover<K>) -> Bool {
 }
 
 spec fn Handover.follows<K: Owned>(self, handed: [Difference<K>]) -> Bool {
+  opaque
+
   @handed.size <= handed.size and identical(@handed, handed[..@handed.size])
 }

@@ -18,6 +18,10 @@ spec fn Handover.describes<K: Owned + Copy + Ordered>(
   }
 }
 
+spec fn Handover.keeps_up_with<K: Owned + Copy + Ordered>(self, tally: Tally<K>) -> Bool {
+  @describes(tally.report, tally.columns, tally.lefts, tally.rights)
+}
+
 spec fn Positions.are_true_of<K: Owned>(self, columns: [Column], pair: Pair<K>) -> Bool {
   @changed == positions_changed(columns.size, columns, pair)
     and @tolerated == positions_tolerated(columns.size, columns, pair)
@@ -110,7 +114,7 @@ proof fn handover_describes_new_key<K: Owned + Copy + Ordered>(
   spec right = tally_before.rights
 
   require is_new_key(key, left, right, new_left, new_right)
-  require before.describes(tally_before.report, columns, left, right),
+  require before.keeps_up_with(tally_before),
     tally_after.report.has_added(tally_before.report, columns, new_left, new_right),
     after.has_settled(before, columns, new_left, new_right)
 
@@ -238,4 +242,9 @@ spec fn Handover.has_seen<K: Owned>(self, left: [Row<K>], right: [Row<K>]) -> Bo
   opaque
 
   if @wanted != :nothing { identical(@handed, @settled + duplicates_among(left, right)) }
+}
+
+// Nothing has been handed over for a key that isn't finished.
+spec fn Handover.is_settled<K: Owned>(self) -> Bool {
+  if @wanted != :nothing { identical(@handed, @settled) }
 }

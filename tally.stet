@@ -25,7 +25,7 @@ type Positions { changed: List<Size> = [], tolerated: List<Size> = [] }
 type Outcome<K: Owned> = duplicates | unmatched(side: Side, row: Row<K>) | paired(Pair<K>)
 
 fn Tally.new<K: Owned + Copy + Ordered>(columns: [Column], options: Options) -> Tally<K> {
-  claim result.is_sound()
+  claim result.is_ready() and result.is_sound()
 
   report = Report<K> {
     left: Counts {},
@@ -113,7 +113,7 @@ fn Tally.add<K: Owned + Copy + Ordered>(
 }
 
 fn Tally.add_pair<K: Owned + Copy>(edit self, pair: Pair<K>) {
-  proved require @report.columns.size == @columns.size and @combinations.is_sound()
+  proved require @is_ready()
   spec is_changed = differs(old @columns, pair.left, pair.right)
   claim identical(@columns, old @columns) and @report.columns.size == @columns.size
   claim @report.left.has_one_more_pair(old @report.left, is_changed)
@@ -191,10 +191,15 @@ fn compare_cells<K: Owned + Copy>(
 
 fn Tally.finish<K: Owned + Copy + Ordered>(take self) -> Report<K> {
   spec last = old self
-  proved require @is_sound()
+  proved require @is_ready()
   claim result.left == last.report.left and result.right == last.report.right
-  claim if result.is_intact() { is_faithful_copy(last.columns, last.lefts, last.rights) }
-  claim result.is_true_of(last.columns, last.lefts, last.rights, last.options) by {
+  claim if last.is_sound() and result.is_intact() {
+    is_faithful_copy(last.columns, last.lefts, last.rights)
+  }
+
+  claim if last.is_sound() {
+    result.is_true_of(last.columns, last.lefts, last.rights, last.options)
+  } by {
     lists_longest_runs(
       last.left_runs,
       result.left_runs,

@@ -45,7 +45,7 @@ fn Walk.run<K: Ordered + Copy + Owned, E>(
   claim before ask_source<K>(_, _, _) { call_receiver<K> never failed }
   claim if succeeds { call_receiver<K> never failed }
   claim if succeeds {
-    @handover.has_noted_since(start.handover) and @handover.has_seen([], [])
+    @handover.has_noted_since(start.handover) and @handover.is_settled()
   }
 
   claim if succeeds {
@@ -105,9 +105,10 @@ spec fn Walk.is_between_keys<K: Owned + Copy + Ordered>(
     and tally.options == options
     and identical(tally.lefts, @left.taken)
     and identical(tally.rights, @right.taken)
+    and tally.is_ready()
     and tally.is_sound()
-    and @handover.describes(tally.report, columns, @left.taken, @right.taken)
-    and @handover.has_seen([], [])
+    and @handover.keeps_up_with(tally)
+    and @handover.is_settled()
 }
 
 fn lowest_key<K: Ordered + Copy + Owned>(left: Row<K>?, right: Row<K>?) -> K? {
@@ -132,8 +133,13 @@ fn gather<K: Owned + Copy + Ordered, E>(
   proved require cursor.is_sound() and rows.is_sound()
   proved require rows.rights.size == 0 and if cursor.side == :left { rows.lefts.size == 0 }
   proved require if cursor.head is some(head) { key <= head.key }
-  proved require handover.has_seen(rows.lefts, rows.rights)
-    and handover.count == handover.handed.size
+  proved require handover.count == handover.handed.size
+  proved require if cursor.side == :left {
+    handover.is_settled()
+  } else {
+    handover.has_seen(rows.lefts, rows.rights)
+  }
+
   claim cursor.side == side and cursor.column_count == (old cursor).column_count
 
   // It reads on from where it was in its own source.
@@ -199,36 +205,33 @@ fn settle<K: Owned + Copy + Ordered, E>(
   edit handover: Handover<K>,
   receive: fn(Difference<K>) fails E,
 ) {
-  spec gathered = old rows
+  spec lefts = (old rows).lefts
+  spec rights = (old rows).rights
+  spec earlier = old tally
   proved require tally.can_add(key, rows)
-  proved require handover.describes(tally.report, tally.columns, tally.lefts, tally.rights)
   proved require handover.has_seen(rows.lefts, rows.rights)
-    and handover.count == handover.handed.size
-  claim rows.max_kept == gathered.max_kept
+  proved require handover.count == handover.handed.size
+  claim rows.max_kept == (old rows).max_kept
 
-  claim tally.has_added(old tally, old key, gathered.lefts, gathered.rights)
-  claim tally.is_sound() by {
-    tallies_new_key(old tally, tally, old key, gathered.lefts, gathered.rights)
+  // The tally has counted these rows too, and all that it says is still true.
+  claim tally.is_ready()
+    and tally.options == earlier.options
+    and identical(tally.columns, earlier.columns)
+  claim identical(tally.lefts, earlier.lefts + lefts)
+    and identical(tally.rights, earlier.rights + rights)
+  claim if earlier.is_sound() { tally.is_sound() } by {
+    tallies_new_key(earlier, tally, old key, lefts, rights)
   }
 
+  // The receiver has been handed all that they make, and nothing else.
   claim before call_receiver<K>(at, _, _) { is_next_difference<K>(at - (old handover).count) }
   claim if succeeds {
     handover.has_noted_since(old handover) and nothing_has_failed<K>()
   }
 
-  claim if succeeds { handover.has_seen([], []) }
-  claim if succeeds {
-    handover.describes(tally.report, tally.columns, tally.lefts, tally.rights)
-  } by {
-    handover_describes_new_key(
-      old handover,
-      handover,
-      old tally,
-      tally,
-      old key,
-      gathered.lefts,
-      gathered.rights,
-    )
+  claim if succeeds { handover.is_settled() }
+  claim if succeeds and (old handover).keeps_up_with(earlier) { handover.keeps_up_with(tally) } by {
+    handover_describes_new_key(old handover, handover, earlier, tally, old key, lefts, rights)
   }
 
   outcome = tally.add(key, edit rows)
