@@ -1,4 +1,6 @@
-import tablediff { Column, Counts, Options, Report, Row }
+// How a report is laid out. escapes.tests has how its keys, cells and names are spelled.
+
+import tablediff { Column, Counts, Options, Report }
 import ./helpers { exact_columns, rows }
 
 test "a report prints its counts, and then its examples" {
@@ -165,179 +167,3 @@ test "an intact copy has no sections of examples" {
   expect "{report}".starts_with("The data is intact.\n")
     and "{report}".ends_with("total         1      1")
 }
-
-test "no key, cell or name can add a line or send a command to the terminal" {
-  hostile = "a\n\u{1b}[2J\u{9b}\u{202e}"
-  report = tablediff.compare_lists(
-    exact_columns([hostile]),
-    [Row<Text> { key: hostile, cells: [some(hostile)] }],
-    [Row<Text> { key: hostile, cells: [none] }],
-  )
-
-  expect "{report}".lines().size == 19
-  expect "{report}".chars.all(c => c == '\n' or not c.is_unsafe_to_print())
-}
-
-test "a control character in a column's name is replaced wherever the name is printed" {
-  report = tablediff.compare_lists(exact_columns(["a\tb\u{1b}"]), rows(["1 x"]), rows(["1 y"]))
-  name = "a\u{fffd}b\u{fffd}"
-  expect "{report}".ends_with("""
-    column  changed  tolerated
-    {name}          1          0
-
-    Columns that changed together:
-      {name}: 1 row
-        key 1: {name} "x" -> "y"
-
-    Changes in each column:
-      {name}: 1 row
-        key 1: "x" -> "y"
-    """)
-}
-
-test "a refusal quotes a text key, so that its spaces show" {
-  refusal = tablediff.OutOfOrder<Text> { side: :left, row_number: 2, key: "", previous_key: "a " }
-  expect "{refusal}" == `key "" is out of order: it follows "a ", in row 2 of the left source`
-}
-
-// "É" and "È" become these when UTF-8 is read as Latin-1.
-test "garbled keys that differ are named differently" {
-  refusal = tablediff.OutOfOrder<Text> {
-    side: :left,
-    row_number: 2,
-    key: "Ã\u{88}",
-    previous_key: "Ã\u{89}",
-  }
-
-  expect "{refusal}".starts_with(`key "Ã\u{88}" is out of order: it follows "Ã\u{89}"`)
-}
-
-test "a change shows, even in a character that can't be seen" {
-  (after, printed) = each(
-    ("a\u{a0}b", `"a\u{a0}b"`),
-    ("\u{feff}a b", `"\u{feff}a b"`),
-    ("a b\u{200b}", `"a b\u{200b}"`),
-    ("a b\u{9d}", `"a b\u{9d}"`),
-  )
-
-  report = tablediff.compare_lists(
-    exact_columns(["name"]),
-    [Row<Int> { key: 1, cells: ["a b"] }],
-    [Row<Int> { key: 1, cells: [some(after)] }],
-  )
-
-  expect "{report}".lines().last() == "    key 1: \"a b\" -> {printed}"
-}
-
-test "a key that's one ASCII character can be printed" {
-  report = tablediff.compare_lists([], [Row<Ascii> { key: 'A', cells: [] }], [])
-  expect "{report}".ends_with("Only on the left:\n  key 65:")
-}
-
-test "a change shows, even if it's only in how a letter is composed" {
-  (before, after, printed) = each(
-    ("Zo\u{eb} Jos\u{e9}", "Zo\u{eb} Jose\u{301}", `"Zoë José" -> "Zoë Jose\u{301}"`),
-    ("\u{d55c}", "\u{1112}\u{1161}\u{11ab}", `"한" -> "\u{1112}\u{1161}\u{11ab}"`),
-    ("\u{c5}", "\u{212b}", `"Å" -> "\u{212b}"`),
-    ("a\u{323}\u{302}", "a\u{302}\u{323}", `"a\u{323}\u{302}" -> "a\u{302}\u{323}"`),
-    ("\u{1ec7}", "\u{ea}\u{323}", `"ệ" -> "\u{ea}\u{323}"`),
-  )
-
-  report = tablediff.compare_lists(
-    exact_columns(["name"]),
-    [Row<Int> { key: 1, cells: [some(before)] }],
-    [Row<Int> { key: 1, cells: [some(after)] }],
-  )
-
-  expect report.left.changed == 1
-  expect "{report}".ends_with("""
-    Columns that changed together:
-      name: 1 row
-        key 1: name {printed}
-
-    Changes in each column:
-      name: 1 row
-        key 1: {printed}
-    """)
-}
-
-test "keys that differ only in how a letter is composed are named differently" {
-  composed = Row<Text> { key: "Jos\u{e9}", cells: [] }
-  decomposed = Row<Text> { key: "Jose\u{301}", cells: [] }
-  report = tablediff.compare_lists([], [composed], [decomposed])
-  expect "{report}".lines().last_items(5)
-    == ["Only on the left:", `  key "José":`, "", "Only on the right:", `  key "Jose\u{301}":`]
-
-  refusal = ("{tablediff.compare_lists([], [composed, decomposed], [])}") catch e { "{e}" }
-  expect refusal
-    == `key "Jose\u{301}" is out of order: it follows "José", in row 2 of the left source`
-}
-
-test "so are such keys of several parts" {
-  refusal = tablediff.OutOfOrder<(Int, Text)> {
-    side: :left,
-    row_number: 2,
-    key: (7, "Jose\u{301}"),
-    previous_key: (7, "Jos\u{e9}"),
-  }
-
-  expect "{refusal}".starts_with(`key (7, "Jose\u{301}") is out of order: it follows (7, "José"),`)
-}
-
-test "composed text has no escapes, even if it has combining marks" {
-  text: Text = each("नमस्ते", "น้ำ", "Vi\u{1ec7}t")
-  report =
-    tablediff.compare_lists(exact_columns(["name"]), [Row<Int> { key: 1, cells: [some(text)] }], [])
-
-  expect "{report}".ends_with("Only on the left:\n  key 1: \"{text}\"")
-}
-
-test "a blank character is an escape, in a cell, a key and a refusal" {
-  (text, printed): (Text, Text) = each(
-    ("a\u{2800}b", `"a\u{2800}b"`),
-    ("a\u{13441}", `"a\u{13441}"`),
-    ("a\u{13442}", `"a\u{13442}"`),
-    ("a\u{16fe4}", `"a\u{16fe4}"`),
-    ("a\u{1d159}", `"a\u{1d159}"`),
-  )
-
-  expect_printed_as(text, printed)
-}
-
-test "a Braille letter isn't" { expect_printed_as("a\u{2801}b", "\"a\u{2801}b\"") }
-
-fn expect_printed_as(text: Text, printed: Text) {
-  report = tablediff.compare_lists(
-    exact_columns(["name"]),
-    [Row<Text> { key: text, cells: ["a b"] }],
-    [Row<Text> { key: text, cells: [some(text)] }],
-  )
-
-  expect "{report}".lines().last() == "    key {printed}: \"a b\" -> {printed}"
-
-  disorder = tablediff.OutOfOrder { side: :left, row_number: 2, key: text, previous_key: text }
-  expect "{disorder}".starts_with("key {printed} is out of order: it follows {printed},")
-
-  width = tablediff.WrongWidth {
-    side: :left,
-    row_number: 1,
-    key: text,
-    cell_count: 1,
-    column_count: 2,
-  }
-
-  expect "{width}".starts_with("key {printed} has")
-}
-
-test "an accent after a control character or a `\\u` escape is an escape too" {
-  (text, printed): (Text, Text) = each(
-    ("x\t\u{301}\u{302}", `"x\x09\u{301}\u{302}"`),
-    ("x\n\u{308}", `"x\n\u{308}"`),
-    ("x\u{7f}\u{301}", `"x\u{7f}\u{301}"`),
-    ("x\u{a0}\u{301}", `"x\u{a0}\u{301}"`),
-  )
-
-  expect_printed_as(text, printed)
-}
-
-test "an accent on a digit isn't" { expect_printed_as("x9\u{301}", "\"x9\u{301}\"") }

@@ -77,12 +77,6 @@ test "a run's keys may have several parts, and cross the end of a year" {
     == `  keys ("east", 2026-12-30) to ("east", 2027-01-01): 3 rows`
 }
 
-test "a run's keys are escaped like any others" {
-  names = keyed<Text>(["Jose\u{301}", "Jos\u{e9}\n"])
-  expect "{tablediff.compare_lists([], names, [])}".lines().last()
-    == `  keys "Jose\u{301}" to "José\n": 2 rows`
-}
-
 test "a run's count has commas, and its keys don't" {
   report = report_on(List.filled_by(5000, at => 400_001 + at), [])
   expect "{report}".ends_with("\nRuns only on the left:\n  keys 400001 to 405000: 5,000 rows")
