@@ -17,7 +17,7 @@ test "a case-blind column ignores case, in any script" {
   expect column.matches(left, right) and column.matches(right, left)
 }
 
-test "a case-blind column ignores nothing else" {
+test "a case-blind column ignores nothing but case" {
   column = Column.case_blind("name")
   expect not column.matches("émile", each("emile", "émile ", "Ã©mile", "e\u{301}mile"))
   expect not column.matches("a[", "A\{")
@@ -36,7 +36,7 @@ test "the shortcut for ASCII agrees with case folding, on every two characters" 
   }
 }
 
-test "an ASCII cell can match one that isn't" {
+test "in a case-blind column, an ASCII cell can match one that isn't ASCII" {
   column = Column.case_blind("unit")
   expect column.matches("k", "\u{212a}") and column.matches("\u{212a}", "K")  // The Kelvin sign.
 }

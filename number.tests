@@ -7,12 +7,12 @@ test "a number can be spelled in several ways" {
   expect within("0", each("-0", "0.000", "0e999999999"), "0")
 }
 
-test "other text isn't a number" {
+test "text that lacks digits, or has a misplaced sign, point or exponent, isn't a number" {
   expect parse(each("", "-", ".", "e5", "1e", "1e+", "1e1.5", "1E2e3", "1.2.3", "--1", "+-1"))
     is none
 }
 
-test "nor is a number with anything else in it" {
+test "text with spaces, separators, symbols or other digits isn't a number" {
   expect parse(each(" 1", "1 ", "1,000", "1_000", "$1", "0x1f", "NaN", "Infinity", ".-5", "١"))
     is none
 }
@@ -22,7 +22,7 @@ test "an exponent has to fit in 32 bits" {
   expect parse(each("1e2147483648", "1e-2147483649", "1e99999999999999999999")) is none
 }
 
-test "the limit itself is allowed, and nothing more" {
+test "two numbers may be apart by the limit itself, and nothing more" {
   expect within("1.01", "1.00", "0.01") and within("-0.005", "0.005", "0.01")
   expect not within("1.010000000000000000000000000001", "1.00", "0.01")
   expect not within("9007199254740993", "9007199254740992", "0.5")
@@ -50,7 +50,9 @@ fn spelled(digits: Digits, power: Power, places: Int) -> (Text, Int) {
   ("{sign}{padded[..point]}.{padded[point..]}e{power + places}", digits * 10.pow(power + 6))
 }
 
-test "it agrees with whole numbers of millionths" (terms: [(Digits, Power, u8); 3]) {
+test "a distance and its limit compare as whole numbers of millionths do" (
+  terms: [(Digits, Power, u8); 3],
+) {
   [a, b, limit] = terms.map(((digits, power, places)) => spelled(digits, power, Int(places) % 6))
     else panic("there are three")
 
@@ -66,7 +68,7 @@ test "two small terms can outweigh a larger one" {
   expect within("1e1", "9", "9")
 }
 
-test "no text makes it panic" (a: Text, b: Text) {
+test "no text makes reading or comparing numbers panic" (a: Text, b: Text) {
   if parse(a) is some(x) and parse(b) is some(y) {
     expect are_within(x, y, number("1")) == are_within(y, x, number("1"))
   }

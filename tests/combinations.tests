@@ -30,7 +30,7 @@ test "a row counts toward its whole combination, and not toward the parts" {
   expect summary(compare(["1 1 1", "1 1 1", "1 0 0"])) == ["city+zip+phone 2 [1, 2]", "city 1 [3]"]
 }
 
-test "a tie goes to the combination that was seen first" {
+test "of two equally common combinations, the one that was seen first comes first" {
   expect summary(compare(["0 0 1", "1 0 0", "1 0 0", "0 0 1"]))
     == ["phone 2 [1, 4]", "city 2 [2, 3]"]
 }

@@ -32,7 +32,7 @@ test "the list of duplicate keys says how many it leaves out" {
   ]
 }
 
-test "it only says so if some keys are listed and others aren't" {
+test "duplicate keys only end with a count if some are listed and others aren't" {
   (max_examples, last_line) = each(
     (0, "name          0          0"),
     (3, "  and 2 more keys"),
@@ -45,14 +45,14 @@ test "it only says so if some keys are listed and others aren't" {
   expect report.duplicate_key_count == 5
 }
 
-test "a key counts once, even if it's repeated in both sources" {
+test "a duplicate key counts once, even if it's repeated in both sources" {
   report = report_on([1, 1, 1, 2, 2, 3], [1, 1, 3])
   expect report.duplicate_key_count == 2
   expect report.left.duplicate == 5 and report.right.duplicate == 2
   expect not "{report}".contains("more")
 }
 
-test "thousands of keys have commas" {
+test "a count of thousands more keys has commas" {
   keys = List.filled_by(1503, at => at + 1)
   expect "{report_on([], keys + keys)}".ends_with("\n  and 1,500 more keys")
 }

@@ -226,7 +226,7 @@ fn expect_agreement(left: [Row<Int>], right: [Row<Int>], options: Options) {
   }
 }
 
-test "it agrees with the model on any sorted rows" (
+test "a comparison agrees with the model on any sorted rows" (
   left: [Draft],
   right: [Draft],
   max_examples: Limit,
@@ -240,7 +240,7 @@ test "it agrees with the model on any sorted rows" (
 }
 
 // Unrelated sources have few pairs, so this one gives both the same keys.
-test "it agrees with the model when every row is paired" (
+test "a comparison agrees with the model when every row is paired" (
   versions: [(Draft, Draft)],
   max_examples: Limit,
   max_combinations: Limit,
@@ -256,7 +256,7 @@ test "it agrees with the model when every row is paired" (
 
 // Rows that are unrelated differ nearly everywhere. These are copies with a few cells overwritten,
 // so some stay equal, and small combinations recur.
-test "it agrees with the model on a copy with a few changes" (
+test "a comparison agrees with the model on a copy with a few changes" (
   drafts: [Draft],
   changes: [(u8, u8, Value)],
   max_examples: Limit,
@@ -281,7 +281,7 @@ data Stretch { is_left: Bool, length: Limit, left_copies: Copies, right_copies: 
 fn null_row(key: Int) -> Row<Int> { Row { key, cells: List.filled(names.size, none) } }
 
 // The other tests have too few keys for a source to have more runs than are kept.
-test "it agrees with the model on sources with many runs" (
+test "a comparison agrees with the model on sources with many runs" (
   stretches: [Stretch],
   max_examples: Limit,
 ) {

@@ -62,7 +62,7 @@ test "duplicates that only the other source has don't end a run" {
   expect report.left_runs == [run(1, 5, 4)] and report.right_runs.is_empty()
 }
 
-test "keys needn't be numbers" {
+test "a run's keys needn't be numbers" {
   names = keyed<Text>(["ann", "bo", "cy"])
   report = tablediff.compare_lists([], names[..1], names)
   expect report.right_runs == [Run<Text> { first_key: "bo", last_key: "cy", row_count: 2 }]
