@@ -1,10 +1,14 @@
 # tablediff
 
-Did the data arrive intact? This Stet package compares two streams of rows sorted by key, with a rule
-for each column. It reads each source once, classifies every row, and reports which columns tend to
-change together, with a few example rows.
+After you move a table from one system to another, this Stet package tells you whether it arrived
+intact. You give it the rows from before and after the move, both sorted by key, and a rule for each
+column. It reads each source once, and counts every row as equal, changed, unmatched or a duplicate.
+Its report also says which columns tend to change together, and shows a few example rows.
 
-Add it with `stet add DIR local/tablediff`, where DIR is this folder. Then:
+## Compare two tables
+In your own project, run `stet add DIR local/tablediff`, where DIR is this folder. Save this program as
+compare.stet, and run it with `stet run compare.stet`. The rows from before the move are called the
+left source, and those from after it the right.
 
 ```stet
 import local/tablediff { Column, Row }
@@ -48,14 +52,9 @@ Changes in each column:
     key 1: "0150" -> "150"
 ```
 
-For a file or a query, call `tablediff.compare(columns, next_left, next_right)` with two closures that
-each return their source's next row, or none at its end. [demo/main.stet](demo/main.stet) does that
-for two CSV files:
-
-    stet build demo/main.stet -o tmp/demo
-    tmp/demo demo/before.csv demo/after.csv
-
-[The demo](#the-demo) has its own rules and limits.
+The rows don't have to be in memory. For a file or a query, call
+`tablediff.compare(columns, next_left, next_right)` with two closures that each return their source's
+next row, or none at its end. [The demo](#the-demo) does that for two CSV files.
 
 ## Rows and rules
 A row has a key, and one cell for each column. A cell is text, or none for a null. A key can be an
@@ -68,15 +67,19 @@ and your program has to catch a refusal to learn the key. You can still read the
 | Column | Besides identical cells, it accepts |
 |-|-|
 | `Column.exact(name)` | Nothing. A null isn't an empty text. |
-| `Column.case_blind(name)` | Another case, by Unicode's rules. Accents and spaces still count. |
+| `Column.case_blind(name)` | Another case, by Unicode's rules, so ß matches SS. Accents and spaces still count. |
 | `Column.within(name, 0.01)` | Numbers up to that far apart. The arithmetic is exact, at any size. |
 | `Column.within_fraction(name, 1e-9)` | Numbers apart by up to that fraction of the one further from zero. |
-| `Column.custom(name, matches)` | Whatever your `fn(Cell, Cell) -> Bool` does, nulls included. |
+| `Column.custom(name, matches)` | Whatever your `fn(Cell, Cell) -> Bool` does, nulls included. It isn't asked about identical cells. |
+
+A number is spelled like `12`, `-0.50`, `.5` or `1.5E+3`, in ASCII digits, with nothing around it and an
+exponent that fits in 32 bits. Under a tolerance, anything else, such as `1,000` or `NaN`, only matches
+itself. A tolerance is the decimal that its float prints as, and a difference of exactly that is allowed.
 
 ## The report
 | In a `Report` | What it says |
 |-|-|
-| `is_intact()` | Whether every row of both sources is equal. |
+| `is_intact()` | Whether every row of both sources is equal. Two empty sources are intact, and sources with a duplicate key never are. |
 | `left`, `right` | How many of that source's rows are `equal`, `changed`, `unmatched` or `duplicate`. |
 | `columns` | For each column, the cells that `changed`, those that its rule `tolerated`, and examples. |
 | `combinations` | The commonest sets of columns that changed together, with counts and examples. |
@@ -190,34 +193,40 @@ equal rows: 1
 - If the receiver fails, the comparison stops with that failure. After any failure or refusal, nothing
   more is read or handed over.
 
-The demo writes the differences to a CSV file, if you name one:
+## The demo
+[demo/main.stet](demo/main.stet) is a whole program that you can copy. It compares two CSV exports of a
+customer table, and prints the report. If you name a third file, it also writes every difference there.
+To try it on the samples, run these commands in this folder:
 
+    stet build demo/main.stet -o tmp/demo
+    tmp/demo demo/before.csv demo/after.csv
     tmp/demo demo/before.csv demo/after.csv tmp/differences.csv
 
-Each row that's handed over is a record of `kind,side,id,changed_columns` and its exact cells, so a
-changed pair has two, left first. Tolerated pairs aren't written. The file only appears once it's
-complete. If the name is taken, or the demo can't finish the file, it exits with 2, prints no report and
-leaves no new file.
-
-The file has whole customer rows, and gets its permissions from your umask. So it can be more public
-than the exports, even if only their owner can read them.
-
-## The demo
-It compares two exports of a customer table by `id`, in the columns `name`, `email`, `city`, `postcode`,
-`balance` and `phone`, which may be in any order.
+It matches rows by `id`, and compares the columns `name`, `email`, `city`, `postcode`, `balance` and
+`phone`, which may be in any order.
 - If the left export has any other column, the demo refuses, and names the file and the first such
   column. One that only the right has is ignored, since nothing was lost.
 - Two phones that aren't identical only match if they have a digit from 0 to 9, and are the same once
   spaces and the six marks `+ - . / ( )` are left out.
-- It reads an id as a number, so `007` and `7` are one key, which it prints and writes as `7`.
+- It reads an id as a number, so `007` and `7` are one key, which it prints and writes as `7`. An id that
+  isn't a whole number, or doesn't fit in an Int, is refused.
 - It has no nulls, so an empty cell is the same whether it's quoted or not.
 - A row may take up to 1 MiB, with its line ending, which is LF or CR LF. A longer one is refused, naming
   the file and the line, however much of it is still to come.
-- It exits with 0 if the data is intact and 1 if it differs, once the whole report has been written.
-- If it refuses, or can't write the report, it says why, exits with 2 and leaves no new file. A report
-  that failed partway may have been partly written.
-- If a reader such as `head` closes its pipe before the report is written, the demo ends quietly,
-  with 141. Its file of differences stays, and is complete.
+
+In the file of differences, each changed, unmatched or duplicate row is a record of
+`kind,side,id,changed_columns` and its exact cells, so a changed pair has two, left first. Tolerated
+pairs aren't written. The file only appears once it's complete, and never replaces another. It has whole
+customer rows and gets its permissions from your umask, so it can be more public than the exports, even
+if only their owner can read them.
+
+The exit code says how it went.
+- It's 0 if the data is intact and 1 if it differs, once the whole report has been written.
+- It's 2 if the demo refuses an export, finds the file's name taken, or can't finish the file or the
+  report. It then says why and leaves no new file. It prints no report, though one that failed partway
+  may have been partly written.
+- It's 141 if a reader such as `head` closes its pipe before the report is written. The demo then ends
+  quietly, and its file of differences stays and is complete.
 
 ## Memory
 Two million pairs of three-column rows take about a second, and under 1 MB. Memory grows with the
@@ -282,49 +291,58 @@ that your program gets. Its printed text is only tested. [meaning.stet](meaning.
 - Identical cells always match, an exact column accepts nothing else, and only a custom rule can match
   a null with a value. On other cells, a custom column gives its function's answer.
 - In a case-blind column, two texts match exactly when Unicode's full case folding makes them equal.
-- A cell is read as a number exactly when it's spelled like `12`, `-0.50`, `.5` or `1.5E+3`, with nothing
-  around it and an exponent that fits in 32 bits. It has exactly the value that's written.
-  [numeral.stet](numeral.stet) has the spelling in full.
+- A cell is read as a number exactly when it's spelled [as above](#rows-and-rules), and has exactly the
+  value that's written. [numeral.stet](numeral.stet) has the spelling in full.
 - Under either tolerance, cells that aren't identical match exactly when both are numbers, and are
   within it by exact arithmetic. The tolerance is the decimal that its float prints as.
 
-**The demo**
-- It only exits with 0 or 1 after a write to standard output has succeeded, and with 2 after it has
-  logged a message. What those say, and that no file is left, is only tested.
+**Exit codes**
+- The demo only exits with 0 or 1 after a write to standard output has succeeded, and with 2 after it
+  has logged a message. What those say, and that no file is left, is only tested.
 
 ### Where the proofs stop
 - They cover keys of the types Int, Text, `time.Date`, `(Int, Int)` and `(Text, time.Date, Int)`.
-  Other keys run the same code, and can be added to [proved.stet](proved.stet).
+  Other keys run the same code. To have it proved for one, add a line to [proved.stet](proved.stet) and
+  run `stet prove`.
 - They're about calls that end without a panic, and rely on the claims of Stet's own libraries.
 - They don't see the calls to your own closures. They see two one-line functions that make those calls:
   `ask_source` for a source, and `call_receiver` for a receiver. It's only tested that each calls the
   right closure once and passes everything on unchanged, and that nothing else calls your closures.
 
-### Only tested
-- Which decimal a float prints as.
-- Which of two equally common combinations comes first.
-- Which of a combination's rows are its examples, how many it gets beyond the first, and that none is
+## What's only tested
+Whole reports from all four calls, and the differences that they hand over, are compared with a slow
+model, on generated rows and with a column of each kind. The rules below have tests, and no proof.
+
+- **Printing.** Tests check a report's printed verdict, counts and escapes. They check that a key or a
+  cell can be read back from print, and that the keys or runs in a list and its "more" add up.
+- **Combinations.** Tests check which of two equally common combinations comes first. They also check
+  which of a combination's rows are its examples, how many it gets beyond the first, and that none is
   shown twice.
-- The printed text. That includes its verdict, counts and escapes, that a key or a cell can be read back
-  from it, and that the keys or runs in a list and its "more" add up.
-- The default options, and that neither source is read after a fault.
-- Which source is named, if both have a fault.
-- That adding a receiver changes nothing at all in the report or the refusal.
-- That a difference is handed over before either source gives a second row with a higher key, and that
-  none is handed over after a refusal.
-- That when a receiver fails, the comparison ends with that same failure.
-- The rest of the demo, including its columns and phones, and its report and its file of differences on
-  a disk that's full or fails.
-- Memory. On Linux, [test/large.stet](test/large.stet) fails if millions of rows with few
-  combinations add over 1 MB, or half a million combinations add over 90 MB.
-  [test/wide.stet](test/wide.stet) fails if 2 MB of examples add over 16 MB,
-  [test/receiver.stet](test/receiver.stet) if handing over millions of differences adds over 1 MB,
-  [test/runs.stet](test/runs.stet) if a million runs do, and [test/damaged.stet](test/damaged.stet) if
-  the demo adds over 12 MB to refuse damaged exports of up to 1 GiB. No test checks speed.
+- **Options and tolerances.** Tests check the default options, and which decimal a float prints as.
+- **Faults.** Tests check that neither source is read after a fault, and which source is named if both
+  have one.
+- **The receiver.** Tests check that adding one changes nothing at all in the report or the refusal, and
+  that when it fails, the comparison ends with that same failure. They check that a difference is handed
+  over before either source gives a second row with a higher key, and that none is handed over after a
+  refusal.
+- **The demo.** Apart from the rule on exit codes above, all that it does is only tested. That includes
+  its columns and phones, and its report and its file of differences on a disk that's full or fails.
+- **Memory.** The scripts in test/ measure it, on Linux. [test/large.stet](test/large.stet) fails if
+  millions of rows with few combinations add over 1 MB, or half a million combinations add over 90 MB.
+  [test/wide.stet](test/wide.stet) fails if 2 MB of examples add over 16 MB.
+  [test/receiver.stet](test/receiver.stet) and [test/runs.stet](test/runs.stet) fail if millions of
+  differences, or a million runs, add over 1 MB. [test/damaged.stet](test/damaged.stet) fails if the demo
+  adds over 12 MB to refuse damaged exports of up to 1 GiB.
 
-Whole reports from all four calls, and the differences that they hand over, are also compared with a
-slow model, on generated rows and with a column of each kind.
+No test checks speed.
 
-### Checked at run time
+## What's checked at run time
 Indexes and sums that aren't proved safe are checked as they run, and so is a tolerance: one that's
 negative or not finite panics, so pass one from outside through `Tolerance.of` first.
+
+## Changing the package
+[tablediff.stet](tablediff.stet) has the four calls, and all of them run [walk.stet](walk.stet), which
+is the place to start reading. [difference.stet](difference.stet) decides what a receiver is handed and
+when. The files that end in `_lemmas.stet` are only for the proofs. [NOTES.md](NOTES.md) has the rules
+that any change has to keep. Run `stet test` as you work. Before you finish, run `stet prove --thorough`
+and `stet test --thorough --scripts`, which take several minutes.
