@@ -43,6 +43,25 @@ proof fn rows_with_new_key<K: Owned + Ordered>(
     rows_with(wanted, right + new_right),
     if wanted == key { new_right } else { rows_with(wanted, right) },
   )
+
+  rows_of_one_source(wanted, key, left, new_left)
+  rows_of_one_source(wanted, key, right, new_right)  // Each source by itself is quicker to prove.
+}
+
+proof fn rows_of_one_source<K: Owned + Ordered>(
+  wanted: K,
+  key: K,
+  rows: [Row<K>],
+  new_rows: [Row<K>],
+) {
+  require all_below(key, rows), all_have(key, new_rows)
+  claim identical(
+    rows_with(wanted, rows + new_rows),
+    if wanted == key { new_rows } else { rows_with(wanted, rows) },
+  )
+
+  // The rest only needs the keys to differ, and not their order.
+  prove every row in rows { row.key != key }
 }
 
 // Looking up the key of any of `rows` finds the same in the longer sources as in the shorter.

@@ -67,7 +67,10 @@ fn Walk.run<K: Ordered + Copy + Owned, E>(
   @right.read_head(next_right)
   while lowest_key(@left.head, @right.head) is some(key) {
     invariant @has_noted_calls_since(start)
-    invariant @is_between_keys(tally, columns, options)
+    invariant @left.is_sound() and @right.is_sound()
+    invariant @has_finished_each_key()
+    invariant tally.has_counted(self, columns, options)
+    invariant @handover.keeps_up_with(tally) and @handover.is_settled()
 
     rows.clear()
     gather(key, edit rows, edit @left, next_left, edit @handover, receive)
@@ -88,27 +91,27 @@ spec fn Walk.has_noted_calls_since<K: Owned>(self, start: Walk<K>) -> Bool {
     and nothing_has_failed<K>()
 }
 
-// The rows that have been taken are all counted and handed over, and none of their keys is to come.
-spec fn Walk.is_between_keys<K: Owned + Copy + Ordered>(
-  self,
-  tally: Tally<K>,
-  columns: [Column],
-  options: Options,
-) -> Bool {
-  @left.is_sound()
-    and @right.is_sound()
-    and @left.is_beyond(@left.taken)
+// No row that's still to come can share a key with one that has been taken.
+spec fn Walk.has_finished_each_key<K: Owned + Ordered>(self) -> Bool {
+  @left.is_beyond(@left.taken)
     and @left.is_beyond(@right.taken)
     and @right.is_beyond(@left.taken)
     and @right.is_beyond(@right.taken)
-    and identical(tally.columns, columns)
-    and tally.options == options
-    and identical(tally.lefts, @left.taken)
-    and identical(tally.rights, @right.taken)
-    and tally.is_ready()
-    and tally.is_sound()
-    and @handover.keeps_up_with(tally)
-    and @handover.is_settled()
+}
+
+// It's true of just the rows that the walk has taken.
+spec fn Tally.has_counted<K: Owned + Copy + Ordered>(
+  self,
+  walk: Walk<K>,
+  columns: [Column],
+  options: Options,
+) -> Bool {
+  identical(@columns, columns)
+    and @options == options
+    and identical(@lefts, walk.left.taken)
+    and identical(@rights, walk.right.taken)
+    and @is_ready()
+    and @is_sound()
 }
 
 fn lowest_key<K: Ordered + Copy + Owned>(left: Row<K>?, right: Row<K>?) -> K? {
