@@ -180,7 +180,6 @@ proof fn describes_new_key<K: Owned + Ordered>(
   }
 
   is_equal = is_found(:equal, columns, new_left, new_right)
-  prove after.stated_count(:left, :equal) == before.stated_count(:left, :equal) + Int(is_equal)
 
   // Data is only intact if it was before, and the new key's rows are an equal pair.
   prove if after.is_intact() { before.is_intact() and is_equal }
@@ -217,6 +216,7 @@ proof fn count_with_new_key<K: Owned + Ordered>(
   added = on(side, new_left, new_right)
   prove identical(on(side, all_left, all_right), earlier + added)
 
+  // Each earlier key has the same rows as before, in both sources.
   earlier_rows_are_found_alike(earlier, key, left, right, new_left, new_right)
   count_is_unchanged(earlier, finding, columns, left, right, all_left, all_right)
 
@@ -310,7 +310,13 @@ proof fn counts_new_duplicate_key<K: Owned + Ordered>(
   // The new key hasn't been counted before. Without this step, the proof takes a long search.
   prove not is_repeated(key, left, right)
 
-  repeats_with_new_key(key, left, right, new_left, new_right)
+  // The new rows decide whether their key is repeated, and change that for no other key.
+  prove every other: K {
+    is_repeated(other, all_left, all_right)
+      == if other == key { is_duplicate } else { is_repeated(other, left, right) }
+  } by {
+    rows_with_new_key(other, key, left, right, new_left, new_right)
+  }
 
   // So a list of the keys that were repeated only needs the new key, if that's repeated too.
   prove every earlier: KeyList<K> {

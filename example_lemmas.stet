@@ -168,6 +168,7 @@ proof fn unmatched_with_new_key<K: Owned + Ordered>(
       + if new_left.size + new_right.size == 1 { added } else { [] },
   )
 
+  // Each earlier key has the same rows as before, in both sources.
   earlier_rows_are_found_alike(earlier, key, left, right, new_left, new_right)
   unmatched_are_unchanged(earlier, left, right, all_left, all_right)
 
@@ -233,14 +234,6 @@ proof fn show_new_duplicate<K: Owned + Ordered>(
     duplicate.key < key and duplicate.is_true_of(all_left, all_right, options)
   } by {
     rows_with_new_key(duplicate.key, key, left, right, new_left, new_right)
-  }
-
-  rows_with_new_key(key, key, left, right, new_left, new_right)
-  repeats_with_new_key(key, left, right, new_left, new_right)
-  prove every other: K {
-    if is_repeated(other, all_left, all_right) { is_shown_or_later(other, after, options) }
-  } by {
-    prove if other != key { is_shown_or_later(other, before, options) }
   }
 }
 

@@ -88,32 +88,4 @@ proof fn earlier_rows_are_found_alike<K: Owned + Ordered>(
 ) {
   require is_new_key(key, left, right, new_left, new_right), all_below(key, earlier)
   claim are_found_alike(earlier, left, right, left + new_left, right + new_right)
-
-  prove every row in earlier {
-    identical(rows_with(row.key, left + new_left), rows_with(row.key, left))
-      and identical(rows_with(row.key, right + new_right), rows_with(row.key, right))
-  } by {
-    rows_with_new_key(row.key, key, left, right, new_left, new_right)
-  }
-}
-
-// The new rows decide whether their key is repeated, and change that for no other key.
-proof fn repeats_with_new_key<K: Owned + Ordered>(
-  key: K,
-  left: [Row<K>],
-  right: [Row<K>],
-  new_left: [Row<K>],
-  new_right: [Row<K>],
-) {
-  require is_new_key(key, left, right, new_left, new_right)
-  claim every other: K {
-    is_repeated(other, left + new_left, right + new_right)
-      == if other == key {
-        new_left.size > 1 or new_right.size > 1
-      } else {
-        is_repeated(other, left, right)
-      }
-  } by {
-    rows_with_new_key(other, key, left, right, new_left, new_right)
-  }
 }

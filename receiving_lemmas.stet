@@ -123,7 +123,6 @@ proof fn handover_describes_new_key<K: Owned + Copy + Ordered>(
   if before.wanted != :nothing {
     with_tolerated = before.wanted == :differences_and_tolerated
     added = after.settled[before.settled.size..]
-    prove identical(after.settled, before.settled + added)
     hands_over_new_key(
       before.settled, added, columns, key, left, right, new_left, new_right, with_tolerated,
     )

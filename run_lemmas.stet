@@ -87,9 +87,6 @@ proof fn tallies_new_runs<K: Owned + Copy + Ordered>(
   // The new rows have marks of their own, and change no earlier one.
   new_marks = added.map(_ => Mark<K> { key, is_unmatched })
   rows_with_new_key(key, key, left, right, new_left, new_right)
-  earlier_rows_are_found_alike(earlier, key, left, right, new_left, new_right)
-  prove identical(marks_of(earlier, left + new_left, right + new_right), marks)
-  prove identical(marks_of(added, left + new_left, right + new_right), new_marks)
   prove identical(all_marks, marks + new_marks)
 
   if added.size > 0 {

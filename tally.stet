@@ -207,6 +207,8 @@ fn Tally.finish<K: Owned + Copy + Ordered>(take self) -> Report<K> {
       marks_of(last.lefts, last.lefts, last.rights),
       last.options,
     )
+
+    // The same goes for the right.
     lists_longest_runs(
       last.right_runs,
       result.right_runs,
