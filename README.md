@@ -194,9 +194,10 @@ equal rows: 1
   more is read or handed over.
 
 ## The demo
-[demo/main.stet](demo/main.stet) is a whole program that you can copy. It compares two CSV exports of a
-customer table, and prints the report. If you name a third file, it also writes every difference there.
-To try it on the samples, run these commands in this folder:
+The folder demo/ has a whole program that you can copy, and [demo/main.stet](demo/main.stet) is the part
+that uses the package. It compares two CSV exports of a customer table, and prints the report. If you
+name a third file, it also writes every difference there. To try it on the samples, run these commands
+in this folder:
 
     stet build demo/main.stet -o tmp/demo
     tmp/demo demo/before.csv demo/after.csv
